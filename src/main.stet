@@ -1,0 +1,33 @@
+// resonance FILE
+//
+// Reads a drivetrain from a file, and prints a report on it. Only this module uses ports.
+import cli
+import io
+import system
+import ./parse
+
+// Finds the twisting modes of a geared drivetrain, and the running speeds to avoid.
+data Options {
+  file: cli.FileOrDash,  // the drivetrain, or - for standard input
+}
+
+Options is cli.Cli { file as "FILE" }
+
+fn report_error(exit_code: u8, message: Str) -> u8 {
+  io.report(exit_code, "resonance: {system.unquoted_line(message)}")
+}
+
+fn main() -> u8 {
+  options = cli.read<Options>("resonance") catch e { return cli.report(e) }
+  input = io.reader_or_stdin(options.file.path()).read_all() catch e {
+    return report_error(2, "{e}")
+  }
+
+  train = parse.parse(input) catch refusal { return report_error(1, refusal.message()) }
+  output = "masses: {train.masses.size}, shafts: {train.shafts.size}\n"
+  io.with_stdout(add => add(output)) catch e {
+    return report_error(3, "the output is incomplete: {e}")
+  }
+
+  0
+}

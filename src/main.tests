@@ -1,0 +1,34 @@
+// These tests run the real main on a simulated machine.
+import server/scenarios { CommandResult, run_command, start_command }
+
+const two_discs = "mass a 2\nmass b 3\nshaft s a b 120000\nspeed a 0 4000\n"
+
+fn with_tool(scene: fn()) {
+  scenarios.run(main, autostart: false, files: [("discs", two_discs)], scene)
+}
+
+test "reads a file or standard input" with scenarios {
+  with_tool(() => {
+    expect run_command("discs") == CommandResult { stdout: "masses: 2, shafts: 1\n" }
+    expect run_command("-", input: two_discs) == run_command("discs")
+  })
+}
+
+test "a refused train exits with 1, and a file that can't be read with 2" with scenarios {
+  with_tool(() => {
+    expect run_command("-", input: two_discs + "mass c")
+      == CommandResult { exit_code: 1, stderr: "resonance: line 5: expected 'mass NAME INERTIA'\n" }
+    expect run_command("x")
+      == CommandResult { exit_code: 2, stderr: "resonance: \"x\": no such file or folder\n" }
+    expect run_command("").exit_code == 2
+    expect run_command("--help").stdout.contains("usage")
+  })
+}
+
+test "a reader that goes away ends the tool with 141" with scenarios {
+  with_tool(() => {
+    process = start_command("discs")
+    process.close_output()
+    expect process.wait_for_exit(1m) == 141
+  })
+}

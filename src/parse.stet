@@ -1,0 +1,154 @@
+// Reads a train from its file, which has one statement on each line, in any order.
+import ./train { Mass, Mesh, Quantity, Refusal, Rpm, Shaft, SpeedRange, Teeth, Train }
+
+table Keyword | form: Str {
+  mass        | "mass NAME INERTIA"
+  shaft       | "shaft NAME MASS MASS STIFFNESS"
+  mesh        | "mesh MASS TEETH MASS TEETH [internal]"
+  speed       | "speed MASS LOW HIGH"
+}
+
+type Statement { line: Int, keyword: Keyword, words: List<Text> }
+
+// What has been read so far.
+type Draft {
+  masses: List<Mass> = [],
+  mass_by_name: Map<Text, Size> = Map(),
+  shafts: List<Shaft> = [],
+  meshes: List<Mesh> = [],
+  speed: (Size, SpeedRange)? = none,
+}
+
+pub fn parse(input: [u8]) -> Train {
+  text = input.utf8() else fail Refusal { reason: "the file isn't UTF-8 text" }
+  statements = split_statements(text.trim_prefix("\u{feff}"))
+
+  // The masses come first, so that any line can name one that's further down.
+  var draft = Draft {}
+  for statement in statements.sorted_by(statement => statement.keyword != :mass) {
+    match statement.keyword {
+      :mass => draft.add_mass(statement)
+      :shaft => draft.add_shaft(statement)
+      :mesh => draft.add_mesh(statement)
+      :speed => draft.set_speed(statement)
+    }
+  }
+
+  draft.finish()
+}
+
+fn split_statements(text: Str) -> List<Statement> {
+  var statements = List<Statement>()
+  for index, whole_line in text.lines() {
+    line = index + 1
+    (code, _) = whole_line.cut('#')
+    words = code.words().map(word => Text(word))
+    first = words.first() else continue
+    keyword = Keyword.from_name(first) else {
+      known = Keyword.all.map(keyword => keyword.name).join(", ")
+      fail Refusal { line, reason: "'{first}' isn't one of: {known}" }
+    }
+
+    statements.push(Statement { line, keyword, words: words[1..] })
+  }
+
+  statements
+}
+
+fn Draft.add_mass(edit self, statement: Statement) {
+  [name, amount] = statement.words else fail statement.wrong_form()
+  if @mass_by_name.has(name) {
+    fail statement.refusal("there's already a mass named '{name}'")
+  }
+
+  inertia: Quantity? = if is_zero(amount) {
+    none
+  } else {
+    statement.quantity(amount, "an inertia is 0 or a number")
+  }
+
+  @mass_by_name[name] = @masses.size
+  @masses.push(Mass { line: statement.line, name, inertia })
+}
+
+// A number such as 1e-999 also reads as the float 0, so this goes by the digits too.
+fn is_zero(word: Str) -> Bool {
+  (digits, _) = word.lower_ascii().cut('e')
+  word.to_float() == 0.0 and not digits.bytes.any(digit => digit is '1'..='9')
+}
+
+fn Draft.add_shaft(edit self, statement: Statement) {
+  [name, first, second, amount] = statement.words else fail statement.wrong_form()
+  if @shafts.any(shaft => shaft.name == name) {
+    fail statement.refusal("there's already a shaft named '{name}'")
+  }
+
+  (from, to) = @find_ends(statement, first, second)
+  stiffness = statement.quantity(amount, "a stiffness is a number")
+  @shafts.push(Shaft { line: statement.line, name, from, to, stiffness })
+}
+
+fn Draft.add_mesh(edit self, statement: Statement) {
+  is_internal = statement.words.size == 5 and statement.words[4] == "internal"
+  words = if is_internal { statement.words[..4] } else { statement.words[..] }
+  [first, first_teeth, second, second_teeth] = words else fail statement.wrong_form()
+  (from, to) = @find_ends(statement, first, second)
+  from_teeth = statement.teeth(first_teeth)
+  to_teeth = statement.teeth(second_teeth)
+  @meshes.push(Mesh { line: statement.line, from, from_teeth, to, to_teeth, is_internal })
+}
+
+fn Draft.set_speed(edit self, statement: Statement) {
+  [name, lowest, highest] = statement.words else fail statement.wrong_form()
+  if @speed is not none { fail statement.refusal("the speed is already given") }
+  reference = @find_mass(statement, name)
+  low = statement.rpm(lowest)
+  high = statement.rpm(highest)
+  if low > high {
+    fail statement.refusal("the low speed is above the high one")
+  }
+
+  @speed = (reference, SpeedRange { low, high })
+}
+
+fn Draft.finish(self) -> Train {
+  (reference, running) = @speed else fail missing(:speed)
+  if @masses.all(mass => mass.inertia is none) {
+    fail Refusal { reason: "no mass has any inertia" }
+  }
+
+  Train { masses: @masses, shafts: @shafts, meshes: @meshes, reference, running }
+}
+
+fn missing(keyword: Keyword) -> Refusal {
+  Refusal { reason: "the file needs a line '{keyword.form}'" }
+}
+
+fn Draft.find_mass(self, statement: Statement, name: Str) -> Size {
+  @mass_by_name.get(name) else fail statement.refusal("there's no mass named '{name}'")
+}
+
+fn Draft.find_ends(self, statement: Statement, first: Str, second: Str) -> (Size, Size) {
+  ends = (@find_mass(statement, first), @find_mass(statement, second))
+  if first == second { fail statement.refusal("'{first}' is joined to itself") }
+  ends
+}
+
+fn Statement.quantity(self, word: Str, rule: Str) -> Quantity {
+  if word.to_float() is some(number) and Quantity.of(number) is some(quantity) { return quantity }
+  fail @refusal("{rule} {train.quantity_range}, not '{word}'")
+}
+
+fn Statement.teeth(self, word: Str) -> Teeth {
+  if word.to_int() is some(number) and Teeth.of(number) is some(teeth) { return teeth }
+  fail @refusal("a gear has a whole number of teeth, 1 or more, not '{word}'")
+}
+
+fn Statement.rpm(self, word: Str) -> Rpm {
+  if Rpm.read(word) is some(speed) and speed >= 0 { return speed }
+  fail @refusal("a speed is 0 or more rpm, with at most two decimal places, not '{word}'")
+}
+
+fn Statement.wrong_form(self) -> Refusal { @refusal("expected '{@keyword.form}'") }
+
+fn Statement.refusal(self, reason: Str) -> Refusal { Refusal { line: @line, reason } }

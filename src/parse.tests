@@ -1,0 +1,65 @@
+const two_masses = "mass a 1\nmass b 2\nspeed a 0 100\n"
+
+fn refusal_of(input: [u8]) -> Text {
+  _ = parse(input) catch refusal { return refusal.message() }
+  "accepted"
+}
+
+test "reads statements in any order, past comments, blank lines, CR LF and a byte-order mark" {
+  text = "\u{feff}shaft s b a 1.5e6 # steel\r\n\n  mesh b 20\tc 61 internal\n"
+    + "speed b 0.5 1800\n# masses\nmass a 2.5\nmass b 0.0\nmass c 3"
+  expect parse(text) == Train {
+    masses: [
+      Mass { line: 6, name: "a", inertia: 2.5 },
+      Mass { line: 7, name: "b", inertia: none },
+      Mass { line: 8, name: "c", inertia: 3.0 },
+    ],
+    shafts: [Shaft { line: 1, name: "s", from: 1, to: 0, stiffness: 1.5e6 }],
+    meshes: [Mesh { line: 3, from: 1, from_teeth: 20, to: 2, to_teeth: 61, is_internal: true }],
+    reference: 1,
+    running: SpeedRange { low: 0.5, high: 1800 },
+  }
+}
+
+test "a wrong line is refused, with its number and the reason" {
+  (line, reason) = each(
+    ("gear a b", "'gear' isn't one of: mass, shaft, mesh, speed"),
+    ("mass c", "expected 'mass NAME INERTIA'"),
+    ("mass a 3", "there's already a mass named 'a'"),
+    ("shaft s a b 1 2", "expected 'shaft NAME MASS MASS STIFFNESS'"),
+    ("shaft s a c 1", "there's no mass named 'c'"),
+    ("shaft s a a 1", "'a' is joined to itself"),
+    ("mesh a 1 b 2 inner", "expected 'mesh MASS TEETH MASS TEETH [internal]'"),
+    ("mesh b 1 b 2", "'b' is joined to itself"),
+    ("mesh a 0 b 2", "a gear has a whole number of teeth, 1 or more, not '0'"),
+    ("mesh a 1 b 2.5", "a gear has a whole number of teeth, 1 or more, not '2.5'"),
+    ("speed b 1 2", "the speed is already given"),
+  )
+  expect refusal_of(two_masses + line) == "line 4: {reason}"
+}
+
+test "a number that no machine has is refused" {
+  word = each("-1", "nan", "inf", "1e31", "1e-31", "1e-999", "1e999", "1,5")
+  expect refusal_of(two_masses + "mass c {word}")
+    == "line 4: an inertia is 0 or a number from 1e-30 to 1e30, not '{word}'"
+  expect refusal_of(two_masses + "shaft s a b {word}")
+    == "line 4: a stiffness is a number from 1e-30 to 1e30, not '{word}'"
+}
+
+expect refusal_of(two_masses + "shaft s a b 0")
+  == "line 4: a stiffness is a number from 1e-30 to 1e30, not '0'"
+
+expect refusal_of(two_masses + "shaft s a b 1\nshaft s a b 1")
+  == "line 5: there's already a shaft named 's'"
+
+expect refusal_of("mass a 1\nspeed a 2 1") == "line 2: the low speed is above the high one"
+
+expect refusal_of("mass a 1\nspeed a -1 1")
+  == "line 2: a speed is 0 or more rpm, with at most two decimal places, not '-1'"
+
+expect refusal_of("mass a 1\nspeed a 0 1.005")
+  == "line 2: a speed is 0 or more rpm, with at most two decimal places, not '1.005'"
+
+expect refusal_of("") == "the file needs a line 'speed MASS LOW HIGH'"
+expect refusal_of("mass a 0\nspeed a 0 1") == "no mass has any inertia"
+expect refusal_of([0xff]) == "the file isn't UTF-8 text"

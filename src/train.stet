@@ -1,0 +1,44 @@
+// A drivetrain as the designer entered it. Each part keeps its line in the file, for messages, and
+// refers to a mass by its position in `Train.masses`.
+
+// The solver squares ratios of these and multiplies the squares. This range keeps all of that far
+// from overflow and underflow, and is much wider than any machine needs.
+pub type Quantity = F64 where 1e-30 <= it <= 1e30
+pub const quantity_range = "from 1e-30 to 1e30"
+
+pub type Teeth = Int where it >= 1
+pub type Rpm = Decimal(2)
+
+// Both ends are included.
+pub data SpeedRange { low: Rpm, high: Rpm } where low <= high
+
+// `inertia` is in kg m^2, and is none for a gear or a joint that's too light to count.
+pub data Mass { line: Int, name: Text, inertia: Quantity? }
+
+// `stiffness` is in N m/rad.
+pub data Shaft { line: Int, name: Text, from: Size, to: Size, stiffness: Quantity }
+
+// Two gears whose teeth don't give. They turn opposite ways, unless the mesh is internal.
+pub data Mesh {
+  line: Int,
+  from: Size,
+  from_teeth: Teeth,
+  to: Size,
+  to_teeth: Teeth,
+  is_internal: Bool,
+}
+
+pub data Train {
+  masses: List<Mass>,
+  shafts: List<Shaft>,
+  meshes: List<Mesh>,
+  reference: Size,      // Everything is referred to the shaft that this mass is on.
+  running: SpeedRange,  // The speeds at which the reference runs.
+}
+
+// Why a train is refused. `line` is none if no one line is at fault.
+pub data Refusal { line: Int? = none, reason: Text }
+
+pub fn Refusal.message(self) -> Text {
+  if @line is some(line) { "line {line}: {@reason}" } else { @reason }
+}
