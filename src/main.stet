@@ -4,7 +4,9 @@
 import cli
 import io
 import system
+import ./gearing
 import ./parse
+import ./report
 
 // Finds the twisting modes of a geared drivetrain, and the running speeds to avoid.
 data Options {
@@ -12,6 +14,11 @@ data Options {
 }
 
 Options is cli.Cli { file as "FILE" }
+
+fn analyze(input: [u8]) -> Text {
+  train = parse.parse(input)
+  report.speeds(train, gearing.speeds(train))
+}
 
 fn report_error(exit_code: u8, message: Str) -> u8 {
   io.report(exit_code, "resonance: {system.unquoted_line(message)}")
@@ -23,8 +30,7 @@ fn main() -> u8 {
     return report_error(2, "{e}")
   }
 
-  train = parse.parse(input) catch refusal { return report_error(1, refusal.message()) }
-  output = "masses: {train.masses.size}, shafts: {train.shafts.size}\n"
+  output = analyze(input) catch refusal { return report_error(1, refusal.message()) }
   io.with_stdout(add => add(output)) catch e {
     return report_error(3, "the output is incomplete: {e}")
   }

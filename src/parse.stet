@@ -43,6 +43,10 @@ fn split_statements(text: Str) -> List<Statement> {
     line = index + 1
     (code, _) = whole_line.cut('#')
     words = code.words().map(word => Text(word))
+    if words.any(word => word.char_list().any(letter => letter.is_unsafe_to_print())) {
+      fail Refusal { line, reason: "there's a control character in this line" }
+    }
+
     first = words.first() else continue
     keyword = Keyword.from_name(first) else {
       known = Keyword.all.map(keyword => keyword.name).join(", ")

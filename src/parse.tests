@@ -25,6 +25,7 @@ test "a wrong line is refused, with its number and the reason" {
   (line, reason) = each(
     ("gear a b", "'gear' isn't one of: mass, shaft, mesh, speed"),
     ("mass c", "expected 'mass NAME INERTIA'"),
+    ("mass \u{1b}[2J 1", "there's a control character in this line"),
     ("mass a 3", "there's already a mass named 'a'"),
     ("shaft s a b 1 2", "expected 'shaft NAME MASS MASS STIFFNESS'"),
     ("shaft s a c 1", "there's no mass named 'c'"),

@@ -39,10 +39,12 @@ fn divide_exactly(number: Integer, divisor: Integer) -> Integer {
   division.quotient
 }
 
-pub fn Ratio.equals(self, other: Ratio) -> Bool {
-  claim result == in_proportion(self, 1, other, 1)
+pub fn are_in_proportion(a: Ratio, a_factor: Int, b: Ratio, b_factor: Int) -> Bool {
+  claim result == in_proportion(a, a_factor, b, b_factor)
 
-  @numerator.mul(other.denominator).compare(other.numerator.mul(@denominator)) == 0
+  left = a.numerator.mul_int(a_factor).mul(b.denominator)
+  right = b.numerator.mul_int(b_factor).mul(a.denominator)
+  left.compare(right) == 0
 }
 
 // Returns the nearest float, or none if it's too large for one.

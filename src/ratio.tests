@@ -2,12 +2,13 @@ expect Ratio.one().text() == "1"
 expect Ratio.one().scaled(-20, 60).text() == "-1/3"
 expect Ratio.one().scaled(-20, 60).scaled(-90, 15).text() == "2"
 expect Ratio.one().scaled(-1, 8).to_float() == -0.125
-expect not Ratio.one().scaled(-1, 1).equals(Ratio.one())
+expect not are_in_proportion(Ratio.one(), -1, Ratio.one(), 1)
+expect are_in_proportion(Ratio.one(), 20, Ratio.one().scaled(1, 3), 60)
 
 test "ratios that are the same float are still told apart" {
   nearly_one = Ratio.one().scaled(Int.max_value(), Int.max_value() - 1)
   expect nearly_one.to_float() == 1.0
-  expect not nearly_one.equals(Ratio.one())
+  expect not are_in_proportion(nearly_one, 1, Ratio.one(), 1)
 }
 
 type Factor = Int where it >= 1
