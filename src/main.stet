@@ -4,8 +4,8 @@
 import cli
 import io
 import system
-import ./gearing
 import ./parse
+import ./referred
 import ./report
 
 // Finds the twisting modes of a geared drivetrain, and the running speeds to avoid.
@@ -17,7 +17,7 @@ Options is cli.Cli { file as "FILE" }
 
 fn analyze(input: [u8]) -> Text {
   train = parse.parse(input)
-  report.speeds(train, gearing.speeds(train))
+  report.referred_train(train, referred.refer(train))
 }
 
 fn report_error(exit_code: u8, message: Str) -> u8 {

@@ -9,7 +9,7 @@ fn with_tool(scene: fn()) {
 
 test "reads a file or standard input" with scenarios {
   with_tool(() => {
-    expect run_command("discs").stdout.starts_with("Turns for each turn of a\n")
+    expect run_command("discs").stdout.starts_with("Masses, referred to a\n")
     expect run_command("-", input: two_discs) == run_command("discs")
   })
 }

@@ -1,13 +1,28 @@
 // Lays the results out as text.
+import printf
 import unicode
-import ./ratio { Ratio }
+import ./referred { Referred }
 import ./train { Train }
 
-pub fn speeds(train: Train, ratios: [Ratio]) -> Text {
-  var rows: List<List<Text>> = [["mass", "ratio"]]
-  for index, mass in train.masses { rows.push([mass.name, ratios[index].text()]) }
-  section("Turns for each turn of {train.masses[train.reference].name}", rows, [:left, :right])
+pub fn referred_train(train: Train, referred: Referred) -> Text {
+  var masses: List<List<Text>> = [["mass", "speed ratio", "inertia (kg m^2)"]]
+  for index, mass in referred.masses {
+    masses.push([train.masses[index].name, mass.ratio.text(), number(mass.inertia)])
+  }
+
+  var shafts: List<List<Text>> = [["shaft", "stiffness (N m/rad)"]]
+  for index, spring in referred.springs {
+    shafts.push([train.shafts[index].name, number(spring.stiffness)])
+  }
+
+  reference = train.masses[train.reference].name
+  section("Masses, referred to {reference}", masses, [:left, :right, :right])
+    + "\n"
+    + section("Shafts, referred to {reference}", shafts, [:left, :right])
 }
+
+// Writes six significant digits.
+fn number(value: F64) -> Text { printf.format_double(value, 'g', 6) }
 
 fn section(title: Str, rows: [List<Text>], alignments: [unicode.Align]) -> Text {
   lines = unicode.format_table(rows, alignments).lines().map(line => "  {line}\n")

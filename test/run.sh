@@ -20,7 +20,7 @@ expect_text() {
 
 printf 'mass a 2\nmass b 3\nshaft s a b 120000\nspeed a 0 4000\n' > discs
 expect_exit 0 "$PROGRAM" discs
-expect_text out 'Turns for each turn of a'
+expect_text out 'Masses, referred to a'
 
 expect_exit 2 "$PROGRAM" missing
 expect_text err 'no such file or folder'
