@@ -1,0 +1,79 @@
+// Singular values by one-sided Jacobi rotations. Faster methods find each value only to within a
+// rounding error of the largest. This one finds each to nearly full precision, as long as the
+// matrix is well conditioned once its columns are scaled to the same length.
+import math
+
+// The matrix times `vector`, which has length 1, has length `value`.
+pub data Singular { value: F64, vector: List<F64> }
+
+// `mix` says how much of each original column this one now holds.
+type Column { entries: List<F64>, mix: List<F64> }
+
+// Convergence is quadratic, and takes about 10 sweeps.
+const max_sweeps = 200
+
+// Returns one value for each column, smallest first.
+pub fn singular_values(matrix_columns: [List<F64>]) -> List<Singular> {
+  claim result.size == matrix_columns.size
+
+  count = matrix_columns.size
+  var columns = List.filled_by(count, index => Column {
+    entries: matrix_columns[index],
+    mix: List.filled_by(count, other => if other == index { 1.0 } else { 0.0 }),
+  })
+
+  var sweeps = 0
+  while sweep(edit columns) {
+    sweeps += 1
+    if sweeps == max_sweeps { panic("Jacobi rotations converge") }
+  }
+
+  columns
+    .map(column => Singular {
+      value: math.dot(column.entries, column.entries).sqrt(),
+      vector: column.mix,
+    })
+    .sorted_by(singular => singular.value)
+}
+
+// Returns false if all of the columns were already orthogonal.
+fn sweep(edit columns: [Column]) -> Bool {
+  var rotated = false
+  for i in 0..columns.size {
+    for j in i + 1..columns.size {
+      columns.edit_two(i, j, (a, b) => {
+        if orthogonalize(edit a, edit b) { rotated = true }
+      })
+    }
+  }
+
+  rotated
+}
+
+// Returns false if they were already orthogonal, as far as rounding can tell.
+fn orthogonalize(edit a: Column, edit b: Column) -> Bool {
+  aa = math.dot(a.entries, a.entries)
+  bb = math.dot(b.entries, b.entries)
+  ab = math.dot(a.entries, b.entries)
+  tolerance = F64.epsilon() * F64(a.entries.size)
+  if ab.abs() <= tolerance * (aa * bb).sqrt() { return false }
+
+  // Of the two angles that would do, this is the smaller, which is the one that converges.
+  cotangent_of_double = (bb - aa) / (2.0 * ab)
+  tangent =
+    1.0 / (cotangent_of_double + cotangent_of_double.hypot(1.0).copysign(cotangent_of_double))
+  cosine = 1.0 / tangent.hypot(1.0)
+  rotate(edit a.entries, edit b.entries, cosine, tangent * cosine)
+  rotate(edit a.mix, edit b.mix, cosine, tangent * cosine)
+  true
+}
+
+fn rotate(edit xs: [F64], edit ys: [F64], cosine: F64, sine: F64) {
+  require xs.size == ys.size
+
+  for i in 0..xs.size {
+    x = xs[i]
+    xs[i] = cosine * x - sine * ys[i]
+    ys[i] = sine * x + cosine * ys[i]
+  }
+}
