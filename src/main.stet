@@ -4,6 +4,7 @@
 import cli
 import io
 import system
+import ./modes
 import ./parse
 import ./referred
 import ./report
@@ -17,7 +18,9 @@ Options is cli.Cli { file as "FILE" }
 
 fn analyze(input: [u8]) -> Text {
   train = parse.parse(input)
-  report.referred_train(train, referred.refer(train))
+  equivalent = referred.refer(train)
+  found = modes.solve(equivalent)
+  [report.referred_train(train, equivalent), report.mode_list(found)].join("\n")
 }
 
 fn report_error(exit_code: u8, message: Str) -> u8 {

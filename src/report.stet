@@ -1,6 +1,7 @@
 // Lays the results out as text.
 import printf
 import unicode
+import ./modes { Mode }
 import ./referred { Referred }
 import ./train { Train }
 
@@ -19,6 +20,13 @@ pub fn referred_train(train: Train, referred: Referred) -> Text {
   section("Masses, referred to {reference}", masses, [:left, :right, :right])
     + "\n"
     + section("Shafts, referred to {reference}", shafts, [:left, :right])
+}
+
+pub fn mode_list(modes: [Mode]) -> Text {
+  if modes.is_empty() { return "No modes: the train can only turn as a whole.\n" }
+  var rows: List<List<Text>> = [["mode", "Hz"]]
+  for index, mode in modes { rows.push(["{index + 1}", number(mode.frequency)]) }
+  section("Modes", rows, [:right, :right])
 }
 
 // Writes six significant digits.

@@ -1,0 +1,89 @@
+// Solves a referred train for its natural frequencies.
+//
+// It takes the bodies out one at a time, and joins each one's neighbors by the shafts that would do
+// the same job (the star-mesh transform). That factors the stiffness matrix, with two benefits:
+// - The last body has nothing to twist against. That's the free rotation, and it's left out by
+//   counting, so no threshold has to tell it from a slow mode.
+// - Nothing is subtracted, so a soft coupling isn't rounded away beside a very stiff shaft.
+// The natural frequencies are then the singular values of the factor, scaled by the inertias.
+import math { tau }
+import ./jacobi
+import ./referred { Referred }
+
+// `frequency` is in Hz.
+pub data Mode { frequency: F64 }
+
+// A neighbor, and its share of the stiffness that held a body when that was taken out.
+data Neighbor { body: Size, share: F64 }
+
+// A body that was taken out, and the total stiffness that held it to the bodies that were left.
+data Removal { body: Size, stiffness: F64, neighbors: List<Neighbor> }
+
+// Returns the modes, slowest first. There's one fewer than there are bodies with inertia.
+pub fn solve(referred: Referred) -> List<Mode> {
+  inertias = referred.body_inertias()
+  removals = remove_bodies(referred, inertias)
+  columns = removals
+    .filter(removal => inertias[removal.body] > 0.0)
+    .map(removal => factor_column(removal, inertias))
+  jacobi.singular_values(columns).map(singular => Mode { frequency: singular.value / tau })
+}
+
+// Takes out all of the bodies but one.
+fn remove_bodies(referred: Referred, inertias: [F64]) -> List<Removal> {
+  var between = stiffness_between_bodies(referred)
+  var left = List<Size>.filled_by(referred.body_count, body => body), removals = List<Removal>()
+  while left.size > 1 {
+    next =
+      left.find_max_by(body => urgency(inertias[body], between[body])) else panic("some are left")
+    removals.push(remove_body(edit between, left.remove(next)))
+  }
+
+  removals
+}
+
+// A body with no inertia adds no mode, so those go first. Then taking the one that would vibrate
+// fastest by itself keeps the factor well conditioned, as the Jacobi rotations need.
+fn urgency(inertia: F64, stiffnesses: [F64]) -> F64 {
+  if inertia == 0.0 { F64.infinity() } else { math.sum(stiffnesses) / inertia }
+}
+
+fn stiffness_between_bodies(referred: Referred) -> List<List<F64>> {
+  var between = List.filled(referred.body_count, List.filled(referred.body_count, 0.0))
+  for spring in referred.springs {
+    if spring.from == spring.to { continue }  // Gears hold both of its ends, so it never twists.
+    between[spring.from][spring.to] += spring.stiffness
+    between[spring.to][spring.from] += spring.stiffness
+  }
+
+  between
+}
+
+fn remove_body(edit between: [List<F64>], body: Size) -> Removal {
+  stiffness = math.sum(between[body])
+  var neighbors = List<Neighbor>()
+  for other, part in between[body] {
+    if part > 0.0 {
+      neighbors.push(Neighbor { body: other, share: part / stiffness })
+    }
+  }
+
+  for a in neighbors {
+    between[a.body][body] = 0.0
+    for b in neighbors {
+      if a.body != b.body { between[a.body][b.body] += a.share * b.share * stiffness }
+    }
+  }
+
+  Removal { body, stiffness, neighbors }
+}
+
+fn factor_column(removal: Removal, inertias: [F64]) -> List<F64> {
+  var column = List.filled(inertias.size, 0.0)
+  column[removal.body] = (removal.stiffness / inertias[removal.body]).sqrt()
+  for neighbor in removal.neighbors {
+    column[neighbor.body] = -neighbor.share * (removal.stiffness / inertias[neighbor.body]).sqrt()
+  }
+
+  column
+}

@@ -1,0 +1,109 @@
+import big { Integer }
+import math { pi }
+import ./parse
+import ./samples { Sample }
+
+fn modes_of(text: Str, reference: Str = "a") -> List<Mode> {
+  solve(referred.refer(parse.parse("{text}\nspeed {reference} 0 1")))
+}
+
+// `squares` are the expected values of omega^2.
+fn has_frequencies(modes: [Mode], squares: [F64]) -> Bool {
+  if modes.size != squares.size { return false }
+  for i, mode in modes {
+    if not (mode.frequency * tau / squares[i].sqrt()).is_near(1.0, 1e-12) { return false }
+  }
+
+  true
+}
+
+test "a train that can only turn freely has no modes" {
+  rest = each("", "mass b 2\nmesh a 1 b 2", "mass b 0\nshaft s a b 1")
+  expect modes_of("mass a 1\n{rest}").is_empty()
+}
+
+test "two discs on a shaft, on shafts side by side, and on shafts end to end" {
+  shafts = each(
+    "shaft s a b 120",
+    "shaft s a b 100\nshaft t b a 20",
+    "mass c 0\nshaft s a c 200\nshaft t c b 300",
+  )
+  expect has_frequencies(modes_of("mass a 2\nmass b 3\n{shafts}"), [100.0])
+}
+
+test "two discs with light gears between them" {
+  text =
+    "mass a 2\nmass g 0\nmass h 0\nmass b 0.75\nshaft s a g 200\nmesh g 40 h 20\nshaft t h b 75"
+  expect has_frequencies(modes_of(text, each("a", "b", "g")), [100.0])
+}
+
+test "a uniform chain has the textbook frequencies" {
+  count = 40
+  var text = "mass m0 1\n"
+  for i in 1..count { text.add("mass m{i} 1\nshaft s{i} m{i - 1} m{i} 1\n") }
+  squares = List.filled_by(count - 1, i => (2.0 * (F64(i + 1) * pi / F64(2 * count)).sin()).powi(2))
+  expect has_frequencies(modes_of(text, "m0"), squares)
+}
+
+const three_branches =
+  "mass a 1\nmass b 1\nmass c 1\nmass d 1\nshaft s a b 1\nshaft t a c 1\nshaft u a d 1"
+
+expect has_frequencies(modes_of(three_branches), [1.0, 1.0, 4.0])
+
+test "a very slow mode is kept beside a very fast one" {
+  text = "mass a 1\nmass b 1\nmass c 2\nshaft s a b 1e30\nshaft t b c 1e-30"
+  expect has_frequencies(modes_of(text), [1e-30, 2e30])
+}
+
+// Counts the train's natural frequencies below this one, free rotation included, with no rounding
+// and without solving for any. That's how often the leading minors of K - omega^2 M change sign.
+fn count_below(sample: Sample, frequency: F64) -> Int {
+  size = sample.body_count
+  var matrix = List.filled(size, List.filled(size, Integer.from_int(0)))
+  for mass in sample.masses {
+    term = exact((frequency * tau).powi(2)).mul(exact(mass.inertia)).mul_int(mass.turns.pow(2))
+    matrix[mass.body][mass.body] = matrix[mass.body][mass.body].sub(term)
+  }
+
+  for shaft in sample.shafts {
+    ends = [(sample.masses[shaft.from], 1), (sample.masses[shaft.to], -1)]
+    for (a, a_sign) in ends {
+      for (b, b_sign) in ends {
+        term = exact(shaft.stiffness).mul(exact(1.0)).mul_int(a_sign * a.turns * b_sign * b.turns)
+        matrix[a.body][b.body] = matrix[a.body][b.body].add(term)
+      }
+    }
+  }
+
+  // Bareiss's elimination leaves each leading minor on the diagonal.
+  var previous = Integer.from_int(1), changes = 0
+  for k in 0..size {
+    minor = matrix[k][k]
+    if minor.sign() != previous.sign() { changes += 1 }
+    for i in k + 1..size {
+      for j in k + 1..size {
+        cross = matrix[i][j].mul(minor).sub(matrix[i][k].mul(matrix[k][j]))
+        matrix[i][j] = (cross.div_rem_floor(previous) else panic("no minor is 0")).quotient
+      }
+    }
+
+    previous = minor
+  }
+
+  changes
+}
+
+// Scales a float up until it's whole.
+fn exact(value: F64) -> Integer {
+  Integer.from_float(value.ldexp(300)) else panic("it's finite")
+}
+
+test "the modes are exactly the train's own, without its free rotation" (seed: Int, reference: u8) {
+  sample = samples.sample(seed, decades: each(1.0, 6.0, 28.0))
+  modes = modes_of(sample.text, "m{Int(reference) % sample.masses.size}")
+  expect count_below(sample, 1e40) == modes.size + 1
+  for i, mode in modes {
+    expect count_below(sample, mode.frequency * (1.0 - 1e-12)) <= i + 1
+    expect count_below(sample, mode.frequency * (1.0 + 1e-12)) >= i + 2
+  }
+}
