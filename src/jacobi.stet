@@ -50,13 +50,14 @@ fn sweep(edit columns: [Column]) -> Bool {
   rotated
 }
 
-// Returns false if they were already orthogonal, as far as rounding can tell.
+// Returns false if they were already orthogonal, as far as rounding can tell. It rotates them even
+// then. That doesn't change their lengths, but it gives a vector's tiniest parts their values, such
+// as the slight recoil of a very heavy mass from a very light one.
 fn orthogonalize(edit a: Column, edit b: Column) -> Bool {
   aa = math.dot(a.entries, a.entries)
   bb = math.dot(b.entries, b.entries)
   ab = math.dot(a.entries, b.entries)
-  tolerance = F64.epsilon() * F64(a.entries.size)
-  if ab.abs() <= tolerance * (aa * bb).sqrt() { return false }
+  if ab == 0.0 { return false }
 
   // Of the two angles that would do, this is the smaller, which is the one that converges.
   cotangent_of_double = (bb - aa) / (2.0 * ab)
@@ -65,7 +66,7 @@ fn orthogonalize(edit a: Column, edit b: Column) -> Bool {
   cosine = 1.0 / tangent.hypot(1.0)
   rotate(edit a.entries, edit b.entries, cosine, tangent * cosine)
   rotate(edit a.mix, edit b.mix, cosine, tangent * cosine)
-  true
+  ab.abs() > F64.epsilon() * F64(a.entries.size) * (aa * bb).sqrt()
 }
 
 fn rotate(edit xs: [F64], edit ys: [F64], cosine: F64, sine: F64) {

@@ -1,4 +1,4 @@
-// Solves a referred train for its natural frequencies.
+// Solves a referred train for its natural frequencies and mode shapes.
 //
 // It takes the bodies out one at a time, and joins each one's neighbors by the shafts that would do
 // the same job (the star-mesh transform). That factors the stiffness matrix, with two benefits:
@@ -8,10 +8,11 @@
 // The natural frequencies are then the singular values of the factor, scaled by the inertias.
 import math { tau }
 import ./jacobi
-import ./referred { Referred }
+import ./referred { Referred, Spring }
 
-// `frequency` is in Hz.
-pub data Mode { frequency: F64 }
+// `frequency` is in Hz. There's an angle for each body, scaled so that the largest is 1, and a
+// twist for each spring, which is the angle of its `from` end less that of its `to` end.
+pub data Mode { frequency: F64, angles: List<F64>, twists: List<F64> }
 
 // A neighbor, and its share of the stiffness that held a body when that was taken out.
 data Neighbor { body: Size, share: F64 }
@@ -23,10 +24,15 @@ data Removal { body: Size, stiffness: F64, neighbors: List<Neighbor> }
 pub fn solve(referred: Referred) -> List<Mode> {
   inertias = referred.body_inertias()
   removals = remove_bodies(referred, inertias)
-  columns = removals
-    .filter(removal => inertias[removal.body] > 0.0)
-    .map(removal => factor_column(removal, inertias))
-  jacobi.singular_values(columns).map(singular => Mode { frequency: singular.value / tau })
+  light_count = inertias.count(inertia => inertia == 0.0)
+  heavy = removals[light_count..]
+  columns = heavy.map(removal => factor_column(removal, inertias))
+  jacobi.singular_values(columns).map(singular => {
+    // A body with no inertia is always where its shafts balance.
+    var offsets = List.filled(light_count, 0.0)
+    for i, removal in heavy { offsets.push(singular.vector[i] / removal.stiffness.sqrt()) }
+    shape(singular.value / tau, leads(removals, offsets), inertias, referred.springs)
+  })
 }
 
 // Takes out all of the bodies but one.
@@ -86,4 +92,47 @@ fn factor_column(removal: Removal, inertias: [F64]) -> List<F64> {
   }
 
   column
+}
+
+// Puts the bodies back, last first, and returns how far each body turns ahead of each other one.
+// `offsets` says how far each removed body is from where its shafts would balance.
+//
+// A very stiff shaft's twist would be lost in the difference of two angles, so this never works out
+// an angle. It measures each body from the neighbor that holds it most tightly.
+fn leads(removals: [Removal], offsets: [F64]) -> List<List<F64>> {
+  count = removals.size + 1
+  var lead = List.filled(count, List.filled(count, 0.0))
+  for i, removal in reverse removals {
+    tightest =
+      removal.neighbors.max_by(neighbor => neighbor.share) else panic("the train is in one piece")
+    ahead = offsets[i] + math.sum_of(
+      removal.neighbors,
+      neighbor => neighbor.share * lead[neighbor.body][tightest.body],
+    )
+
+    // What this writes for a body that isn't back yet is replaced when that body's turn comes.
+    for other in 0..count {
+      if other == removal.body { continue }
+      lead[removal.body][other] = ahead + lead[tightest.body][other]
+      lead[other][removal.body] = -lead[removal.body][other]
+    }
+  }
+
+  lead
+}
+
+fn shape(frequency: F64, lead: [List<F64>], inertias: [F64], springs: [Spring]) -> Mode {
+  // A mode has no angular momentum, so each angle is the body's lead over the train's mean.
+  total = math.sum(inertias)
+  angles = lead.map(row => math.dot(row, inertias) / total)
+
+  // The first of the largest is made positive, so that rounding can't flip a symmetric shape.
+  largest = angles.map(angle => angle.abs()).max() else panic("a train has a body")
+  unit =
+    angles.first_where(angle => angle.abs() >= largest * (1.0 - 1e-9)) else panic("one is largest")
+  Mode {
+    frequency,
+    angles: angles.map(angle => angle / unit),
+    twists: springs.map(spring => lead[spring.from][spring.to] / unit),
+  }
 }

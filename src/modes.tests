@@ -107,3 +107,53 @@ test "the modes are exactly the train's own, without its free rotation" (seed: I
     expect count_below(sample, mode.frequency * (1.0 + 1e-12)) >= i + 2
   }
 }
+
+test "two discs swing against each other, and the lighter one swings further" {
+  [mode] =
+    modes_of("mass a 4\nmass b 1\nmass c 0\nshaft s a c 1\nshaft t c b 4") else panic("one mode")
+  for i, angle in [-0.25, 1.0, 0.75] { expect mode.angles[i].is_near(angle, 1e-14) }
+  for i, twist in [-1.0, -0.25] { expect mode.twists[i].is_near(twist, 1e-14) }
+}
+
+test "a shaft that's all but rigid still carries the right torque" {
+  text = "mass a 2\nmass b 1\nmass c 1\nshaft soft a b 1\nshaft rigid b c 1e25"
+  slow = modes_of(text)[0]
+  expect slow.twists[0].is_near(2.0, 1e-12)
+  expect (slow.twists[1] * 1e25).is_near(1.0, 1e-12)
+}
+
+test "each shape obeys Newton's law in the real train, and no two are alike" (seed: Int) {
+  sample = samples.sample(seed, decades: each(1.0, 6.0, 28.0))
+  modes = modes_of(sample.text, "m0")
+  for i, mode in modes {
+    // These are the torques on each body, as felt at m0.
+    var torques = List.filled(sample.body_count, List<F64>())
+    for mass in sample.masses {
+      angle = mode.angles[mass.body] * F64(mass.turns)
+      torques[mass.body].push(
+        (mode.frequency * tau).powi(2) * mass.inertia * angle * F64(mass.turns)
+      )
+    }
+
+    for index, shaft in sample.shafts {
+      (from, to) = (sample.masses[shaft.from], sample.masses[shaft.to])
+      expect mode.twists[index].is_near(mode.angles[from.body] - mode.angles[to.body], 1e-12)
+      torque = shaft.stiffness * mode.twists[index] * F64(from.turns)
+      torques[from.body].push(-torque * F64(from.turns))
+      torques[to.body].push(torque * F64(to.turns))
+    }
+
+    largest = torques.flat_map(list => list).map(torque => torque.abs()).max() else 0.0
+    for list in torques { expect math.sum(list).abs() <= 1e-9 * largest }
+    for other in modes[..i] {
+      scale = (overlap(sample, mode, mode) * overlap(sample, other, other)).sqrt()
+      expect overlap(sample, mode, other).abs() <= 1e-9 * scale
+    }
+  }
+}
+
+fn overlap(sample: Sample, a: Mode, b: Mode) -> F64 {
+  math.sum_of(sample.masses, mass => {
+    mass.inertia * F64(mass.turns.pow(2)) * a.angles[mass.body] * b.angles[mass.body]
+  })
+}
