@@ -8,6 +8,7 @@ import ./modes
 import ./parse
 import ./referred
 import ./report
+import ./strain
 
 // Finds the twisting modes of a geared drivetrain, and the running speeds to avoid.
 data Options {
@@ -20,7 +21,8 @@ fn analyze(input: [u8]) -> Text {
   train = parse.parse(input)
   equivalent = referred.refer(train)
   found = modes.solve(equivalent)
-  [report.referred_train(train, equivalent), report.mode_list(found)].join("\n")
+  strains = strain.most_strained(found, equivalent.springs)
+  [report.referred_train(train, equivalent), report.mode_list(train, found, strains)].join("\n")
 }
 
 fn report_error(exit_code: u8, message: Str) -> u8 {

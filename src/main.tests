@@ -32,3 +32,17 @@ test "a reader that goes away ends the tool with 141" with scenarios {
     expect process.wait_for_exit(1m) == 141
   })
 }
+
+test "modes that share a frequency say so, and shafts that tie are all named" with scenarios {
+  branches = ["b", "c", "d"].map(name => "mass {name} 1\nshaft to_{name} a {name} 1e4\n").join("")
+  expected = """
+    Modes
+      mode       Hz  strains most
+         1  15.9155  to_b, to_c, to_d (up to 66.7% of the strain energy each, in a blend with mode 2)
+         2  15.9155  to_b, to_c, to_d (up to 66.7% of the strain energy each, in a blend with mode 1)
+         3   31.831  to_b, to_c, to_d (33.3% of the strain energy each)
+    """
+  with_tool(() => {
+    expect run_command("-", input: "mass a 1\nspeed a 0 1\n{branches}").stdout.contains(expected)
+  })
+}

@@ -3,6 +3,7 @@ import printf
 import unicode
 import ./modes { Mode }
 import ./referred { Referred }
+import ./strain { Strain }
 import ./train { Train }
 
 pub fn referred_train(train: Train, referred: Referred) -> Text {
@@ -22,12 +23,29 @@ pub fn referred_train(train: Train, referred: Referred) -> Text {
     + section("Shafts, referred to {reference}", shafts, [:left, :right])
 }
 
-pub fn mode_list(modes: [Mode]) -> Text {
+pub fn mode_list(train: Train, modes: [Mode], strains: [Strain]) -> Text {
   if modes.is_empty() { return "No modes: the train can only turn as a whole.\n" }
-  var rows: List<List<Text>> = [["mode", "Hz"]]
-  for index, mode in modes { rows.push(["{index + 1}", number(mode.frequency)]) }
-  section("Modes", rows, [:right, :right])
+  var rows: List<List<Text>> = [["mode", "Hz", "strains most"]]
+  for index, mode in modes {
+    rows.push(["{index + 1}", number(mode.frequency), describe_strain(train, strains[index])])
+  }
+
+  section("Modes", rows, [:right, :right, :left])
 }
+
+fn describe_strain(train: Train, strain: Strain) -> Text {
+  names = strain.shafts.map(shaft => train.shafts[shaft].name).join(", ")
+  amount = "{percent(strain.share)} of the strain energy{if strain.shafts.size > 1 { " each" } else { "" }}"
+  if strain.twins.is_empty() { return "{names} ({amount})" }
+  "{names} (up to {amount}, in a blend with {mode_numbers(strain.twins)})"
+}
+
+fn mode_numbers(indexes: [Size]) -> Text {
+  numbers = indexes.map(index => "{index + 1}").join(", ")
+  if indexes.size == 1 { "mode {numbers}" } else { "modes {numbers}" }
+}
+
+fn percent(share: F64) -> Text { "{(share * 100.0).to_fixed(1)}%" }
 
 // Writes six significant digits.
 fn number(value: F64) -> Text { printf.format_double(value, 'g', 6) }
