@@ -1,0 +1,38 @@
+// Merges ranges of speeds.
+import ./train { Rpm, SpeedRange }
+
+pub spec fn covers(ranges: [SpeedRange], speed: Rpm) -> Bool {
+  any range in ranges { range.low <= speed <= range.high }
+}
+
+// Each range ends before every later one begins.
+pub spec fn is_sorted_and_apart(ranges: [SpeedRange]) -> Bool {
+  every j in 0..ranges.size {
+    every i in 0..j { ranges[i].high < ranges[j].low }
+  }
+}
+
+// Sorts the ranges, and joins those that overlap or touch.
+pub fn merge(ranges: [SpeedRange]) -> List<SpeedRange> {
+  claim is_sorted_and_apart(result)
+  claim every speed: Rpm { covers(result, speed) == covers(ranges, speed) }
+
+  sorted = ranges.sorted_by(range => range.low)
+  var merged = List<SpeedRange>()
+  for at, range in sorted {
+    invariant is_sorted_and_apart(merged)
+    invariant every done in merged {
+      every later in sorted[at..] { done.low <= later.low }
+    }
+
+    invariant every speed: Rpm { covers(merged, speed) == covers(sorted[..at], speed) }
+
+    if merged.last() is some(last) and range.low <= last.high {
+      merged[merged.size - 1] = SpeedRange { low: last.low, high: max(last.high, range.high) }
+    } else {
+      merged.push(range)
+    }
+  }
+
+  merged
+}
