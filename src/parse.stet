@@ -1,11 +1,17 @@
 // Reads a train from its file, which has one statement on each line, in any order.
-import ./train { Mass, Mesh, Quantity, Refusal, Rpm, Shaft, SpeedRange, Teeth, Train }
+import ./train {
+  Margin, Mass, Mesh, Pulses, Quantity, Refusal, Rpm, Shaft, SpeedRange, Teeth, Train,
+}
+
+const default_margin: Margin = 10.0
 
 table Keyword | form: Str {
   mass        | "mass NAME INERTIA"
   shaft       | "shaft NAME MASS MASS STIFFNESS"
   mesh        | "mesh MASS TEETH MASS TEETH [internal]"
   speed       | "speed MASS LOW HIGH"
+  pulses      | "pulses MASS PER_TURN..."
+  margin      | "margin PERCENT"
 }
 
 type Statement { line: Int, keyword: Keyword, words: List<Text> }
@@ -17,6 +23,8 @@ type Draft {
   shafts: List<Shaft> = [],
   meshes: List<Mesh> = [],
   speed: (Size, SpeedRange)? = none,
+  pulses: List<Pulses> = [],
+  margin: Margin? = none,
 }
 
 pub fn parse(input: [u8]) -> Train {
@@ -31,6 +39,8 @@ pub fn parse(input: [u8]) -> Train {
       :shaft => draft.add_shaft(statement)
       :mesh => draft.add_mesh(statement)
       :speed => draft.set_speed(statement)
+      :pulses => draft.add_pulses(statement)
+      :margin => draft.set_margin(statement)
     }
   }
 
@@ -115,13 +125,36 @@ fn Draft.set_speed(edit self, statement: Statement) {
   @speed = (reference, SpeedRange { low, high })
 }
 
+fn Draft.add_pulses(edit self, statement: Statement) {
+  [name, _, ..] = statement.words else fail statement.wrong_form()
+  mass = @find_mass(statement, name)
+  for word in statement.words[1..] {
+    per_turn = statement.quantity(word, "a count of pulses is a number")
+    _ = @pulses.push_unique(Pulses { mass, per_turn })
+  }
+}
+
+fn Draft.set_margin(edit self, statement: Statement) {
+  [word] = statement.words else fail statement.wrong_form()
+  if @margin is not none { fail statement.refusal("the margin is already given") }
+  @margin = statement.margin(word)
+}
+
 fn Draft.finish(self) -> Train {
   (reference, running) = @speed else fail missing(:speed)
   if @masses.all(mass => mass.inertia is none) {
     fail Refusal { reason: "no mass has any inertia" }
   }
 
-  Train { masses: @masses, shafts: @shafts, meshes: @meshes, reference, running }
+  Train {
+    masses: @masses,
+    shafts: @shafts,
+    meshes: @meshes,
+    pulses: @pulses,
+    margin: @margin else default_margin,
+    reference,
+    running,
+  }
 }
 
 fn missing(keyword: Keyword) -> Refusal {
@@ -151,6 +184,11 @@ fn Statement.teeth(self, word: Str) -> Teeth {
 fn Statement.rpm(self, word: Str) -> Rpm {
   if Rpm.read(word) is some(speed) and speed >= 0 { return speed }
   fail @refusal("a speed is 0 or more rpm, with at most two decimal places, not '{word}'")
+}
+
+fn Statement.margin(self, word: Str) -> Margin {
+  if word.to_float() is some(number) and Margin.of(number) is some(margin) { return margin }
+  fail @refusal("a margin is a number from 0 to below 100, not '{word}'")
 }
 
 fn Statement.wrong_form(self) -> Refusal { @refusal("expected '{@keyword.form}'") }

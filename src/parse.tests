@@ -7,7 +7,7 @@ fn refusal_of(input: [u8]) -> Text {
 
 test "reads statements in any order, past comments, blank lines, CR LF and a byte-order mark" {
   text = "\u{feff}shaft s b a 1.5e6 # steel\r\n\n  mesh b 20\tc 61 internal\n"
-    + "speed b 0.5 1800\n# masses\nmass a 2.5\nmass b 0.0\nmass c 3"
+    + "speed b 0.5 1800\n# masses\nmass a 2.5\nmass b 0.0\nmass c 3\npulses c 0.5 2\npulses c 2\nmargin 7.5"
   expect parse(text) == Train {
     masses: [
       Mass { line: 6, name: "a", inertia: 2.5 },
@@ -16,6 +16,8 @@ test "reads statements in any order, past comments, blank lines, CR LF and a byt
     ],
     shafts: [Shaft { line: 1, name: "s", from: 1, to: 0, stiffness: 1.5e6 }],
     meshes: [Mesh { line: 3, from: 1, from_teeth: 20, to: 2, to_teeth: 61, is_internal: true }],
+    pulses: [Pulses { mass: 2, per_turn: 0.5 }, Pulses { mass: 2, per_turn: 2.0 }],
+    margin: 7.5,
     reference: 1,
     running: SpeedRange { low: 0.5, high: 1800 },
   }
@@ -23,7 +25,7 @@ test "reads statements in any order, past comments, blank lines, CR LF and a byt
 
 test "a wrong line is refused, with its number and the reason" {
   (line, reason) = each(
-    ("gear a b", "'gear' isn't one of: mass, shaft, mesh, speed"),
+    ("gear a b", "'gear' isn't one of: mass, shaft, mesh, speed, pulses, margin"),
     ("mass c", "expected 'mass NAME INERTIA'"),
     ("mass \u{1b}[2J 1", "there's a control character in this line"),
     ("mass a 3", "there's already a mass named 'a'"),
@@ -35,6 +37,11 @@ test "a wrong line is refused, with its number and the reason" {
     ("mesh a 0 b 2", "a gear has a whole number of teeth, 1 or more, not '0'"),
     ("mesh a 1 b 2.5", "a gear has a whole number of teeth, 1 or more, not '2.5'"),
     ("speed b 1 2", "the speed is already given"),
+    ("pulses a", "expected 'pulses MASS PER_TURN...'"),
+    ("pulses c 1", "there's no mass named 'c'"),
+    ("pulses a 1 0", "a count of pulses is a number from 1e-30 to 1e30, not '0'"),
+    ("margin 100", "a margin is a number from 0 to below 100, not '100'"),
+    ("margin -1", "a margin is a number from 0 to below 100, not '-1'"),
   )
   expect refusal_of(two_masses + line) == "line 4: {reason}"
 }
@@ -64,3 +71,5 @@ expect refusal_of("mass a 1\nspeed a 0 1.005")
 expect refusal_of("") == "the file needs a line 'speed MASS LOW HIGH'"
 expect refusal_of("mass a 0\nspeed a 0 1") == "no mass has any inertia"
 expect refusal_of([0xff]) == "the file isn't UTF-8 text"
+expect refusal_of(two_masses + "margin 5\nmargin 5") == "line 5: the margin is already given"
+expect parse(two_masses).margin == 10.0

@@ -9,6 +9,9 @@ pub const quantity_range = "from 1e-30 to 1e30"
 pub type Teeth = Int where it >= 1
 pub type Rpm = Decimal(2)
 
+// How far to keep from a resonant speed, as a percentage of it.
+pub type Margin = F64 where 0.0 <= it < 100.0
+
 // Both ends are included.
 pub data SpeedRange { low: Rpm, high: Rpm } where low <= high
 
@@ -28,10 +31,15 @@ pub data Mesh {
   is_internal: Bool,
 }
 
+// How often the machine at a mass pulses in one of its own turns.
+pub data Pulses { mass: Size, per_turn: Quantity }
+
 pub data Train {
   masses: List<Mass>,
   shafts: List<Shaft>,
   meshes: List<Mesh>,
+  pulses: List<Pulses>,
+  margin: Margin,
   reference: Size,      // Everything is referred to the shaft that this mass is on.
   running: SpeedRange,  // The speeds at which the reference runs.
 }

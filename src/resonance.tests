@@ -1,0 +1,59 @@
+import random
+import ./barred
+import ./parse
+import ./samples
+
+fn band(speed: F64, margin: Margin = 10.0) -> Text {
+  found = band_around(speed, margin, SpeedRange { low: 500, high: 2000 }) else return "clear"
+  "{found.low} to {found.high}"
+}
+
+expect band(1000.0) == "900.00 to 1100.00"
+expect band(1000.001) == "900.00 to 1100.01"
+expect band(999.999) == "899.99 to 1100.00"
+expect band(1000.005, margin: 0.0) == "1000.00 to 1000.01"
+expect band(460.0) == "500.00 to 506.00"
+expect band(2200.0) == "1980.00 to 2000.00"
+expect [450.0, 2230.0, 1e-90, 1e90].all(speed => band(speed) == "clear")
+expect band(9e16, margin: 99.99999999999999) != "clear"
+
+test "a machine that's geared up meets a mode at a lower speed of the reference" {
+  train =
+    parse.parse("mass a 1\nmass b 1\nmesh a 60 b 20\npulses a 0.5 2\npulses b 5\nspeed a 0 2000")
+  found = find(train, referred.refer(train), [Mode { frequency: 50.0, angles: [], twists: [] }])
+  expect found.map(resonance => (resonance.speed, resonance.pulses.per_turn))
+    == [(200.0, 5.0), (1500.0, 2.0)]
+}
+
+// This goes the other way from the program: it picks a running speed, and works out its pulses.
+test "a running speed is barred just when a pulse is near a mode there" (seed: Int) {
+  sample = samples.sample(seed, decades: 1.0)
+  var rng = random.stream(seed, 1)
+  reference = rng.below(sample.masses.size)
+  margin = rng.between(0, 30)
+  sources = List.filled_by(3, _ => (rng.below(sample.masses.size), F64(rng.between(1, 12)) / 2.0))
+  lines = sources.map(((mass, per_turn)) => "pulses m{mass} {per_turn}\n").join("")
+  train = parse.parse("{sample.text}{lines}margin {margin}\nspeed m{reference} 1 9")
+  equivalent = referred.refer(train)
+  found = modes.solve(equivalent)
+  ranges = barred.merge(find(train, equivalent, found).map(resonance => resonance.band))
+
+  for hundredths in 90..=910 {
+    speed = Rpm.units(hundredths)
+    is_barred = ranges.any(range => range.low <= speed <= range.high)
+
+    // How far this speed is outside the nearest margin, in rpm.
+    var gap = F64.infinity()
+    for (mass, per_turn) in sources {
+      gearing = (F64(sample.masses[mass].turns) / F64(sample.masses[reference].turns)).abs()
+      hertz_per_rpm = gearing * per_turn / 60.0
+      for mode in found {
+        off = (F64(speed) * hertz_per_rpm - mode.frequency).abs()
+        gap = min(gap, (off - mode.frequency * F64(margin) / 100.0) / hertz_per_rpm)
+      }
+    }
+
+    if 1 <= speed <= 9 and gap <= 0.0 { expect is_barred }
+    if is_barred { expect 1 <= speed <= 9 and gap < 0.010001 }
+  }
+}
