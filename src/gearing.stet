@@ -101,10 +101,9 @@ fn walk(train: Train, links: [Link]) -> List<Visit> {
 
   if visits.find_where(visit => visit is none) is some(index) {
     stray = train.masses[index]
-    reference = train.masses[train.reference]
     fail Refusal {
       line: stray.line,
-      reason: "no shafts or gears join '{stray.name}' to '{reference.name}'",
+      reason: "no shafts or gears join '{stray.name}' to '{train.reference_name()}'",
     }
   }
 
@@ -118,11 +117,10 @@ fn conflict(train: Train, visits: [Visit], link: Link) -> Refusal {
   lines = one_way.difference(other_way).keys() + other_way.difference(one_way).keys() + [link.line]
   listed = lines.sorted().map(line => "{line}").join(", ")
   name = train.masses[link.to].name
-  reference = train.masses[train.reference].name
   Refusal {
     reason: "the loop on lines {listed} has conflicting ratios: '{name}' would turn at both "
       + "{visits[link.to].speed.text()} and {link.drive(visits[link.from].speed).text()} "
-      + "times the speed of '{reference}'",
+      + "times the speed of '{train.reference_name()}'",
   }
 }
 

@@ -4,11 +4,8 @@
 import cli
 import io
 import system
-import ./modes
-import ./parse
-import ./referred
+import ./analysis
 import ./report
-import ./strain
 
 // Finds the twisting modes of a geared drivetrain, and the running speeds to avoid.
 data Options {
@@ -16,14 +13,6 @@ data Options {
 }
 
 Options is cli.Cli { file as "FILE" }
-
-fn analyze(input: [u8]) -> Text {
-  train = parse.parse(input)
-  equivalent = referred.refer(train)
-  found = modes.solve(equivalent)
-  strains = strain.most_strained(found, equivalent.springs)
-  [report.referred_train(train, equivalent), report.mode_list(train, found, strains)].join("\n")
-}
 
 fn report_error(exit_code: u8, message: Str) -> u8 {
   io.report(exit_code, "resonance: {system.unquoted_line(message)}")
@@ -35,8 +24,8 @@ fn main() -> u8 {
     return report_error(2, "{e}")
   }
 
-  output = analyze(input) catch refusal { return report_error(1, refusal.message()) }
-  io.with_stdout(add => add(output)) catch e {
+  found = analysis.analyze(input) catch refusal { return report_error(1, refusal.message()) }
+  io.with_stdout(add => add(report.write(found))) catch e {
     return report_error(3, "the output is incomplete: {e}")
   }
 

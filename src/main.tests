@@ -1,5 +1,5 @@
 // These tests run the real main on a simulated machine.
-import server/scenarios { CommandResult, run_command, start_command }
+import server/scenarios { CommandResult, run_command, start_command, write_file }
 
 const two_discs = "mass a 2\nmass b 3\nshaft s a b 120000\nspeed a 0 4000\n"
 
@@ -45,4 +45,83 @@ test "modes that share a frequency say so, and shafts that tie are all named" wi
   with_tool(() => {
     expect run_command("-", input: "mass a 1\nspeed a 0 1\n{branches}").stdout.contains(expected)
   })
+}
+
+const pumpset: [u8] = embed "../examples/pumpset.txt"
+
+// The frequencies, shares and speeds were checked against another eigenvalue solver.
+test "the example's whole report" with scenarios {
+  expected = """
+    Masses, referred to engine
+      mass      speed ratio  inertia (kg m^2)
+      engine              1               1.8
+      wheel               1              0.12
+      pinion         -61/37         0.0271804
+      pump           -61/37          0.951315
+      fan_gear       -61/73                 0
+      fan            -61/73          0.418953
+
+    Shafts, referred to engine
+      shaft       stiffness (N m/rad)
+      coupling                  45000
+      pump_shaft               163083
+      fan_shaft               6284.29
+
+    Modes
+      mode       Hz  strains most
+         1  20.1399  fan_shaft (91.6% of the strain energy)
+         2  37.9065  coupling (73.6% of the strain energy)
+         3  201.013  pump_shaft (79.5% of the strain energy)
+
+    Resonances, by the speed of engine
+          rpm  mode  pulses from  per turn  bars
+       568.60     2  engine              4  600.00 to 625.46
+       604.20     1  engine              2  600.00 to 664.62
+      1137.19     2  engine              2  1023.47 to 1250.92
+      1463.11     3  pump                5  1316.80 to 1609.43
+
+    Barred speeds of engine from 600.00 to 2200.00 rpm, with a margin of 10%
+       600.00  to   664.62  modes 1, 2
+      1023.47  to  1250.92  mode 2
+      1316.80  to  1609.43  mode 3
+    """
+  with_tool(() => {
+    write_file("pumpset", pumpset)
+    expect run_command("pumpset") == CommandResult { stdout: "{expected}\n" }
+  })
+}
+
+test "finding nothing to bar is told apart from having nothing to check" with scenarios {
+  with_tool(() => {
+    expect run_command("discs").stdout
+      .ends_with("\n\nNo speeds were checked: the file has no pulses.\n")
+    expect run_command("-", input: two_discs + "pulses a 0.5").stdout
+      .ends_with("\n\nNo barred speeds of a from 0.00 to 4000.00 rpm, with a margin of 10%.\n")
+  })
+}
+
+test "free rotation bars nothing, even from a standstill" with scenarios {
+  with_tool(() => {
+    output =
+      run_command("-", input: "mass a 1\nmass b 1\nmesh a 2 b 3\npulses b 1\nspeed a 0 9").stdout
+    expect output.contains("\nNo modes: the train can only turn as a whole.\n\nNo barred speeds")
+  })
+}
+
+test "a loop of gears that conflicts gives no report" with scenarios {
+  message = "resonance: the loop on lines 3, 5 has conflicting ratios: "
+    + "'b' would turn at both 1 and -2/3 times the speed of 'a'\n"
+  with_tool(() => {
+    expect run_command("-", input: two_discs + "mesh a 20 b 30")
+      == CommandResult { exit_code: 1, stderr: message }
+  })
+}
+
+test "a damaged file is refused or reported on, and never crashes" (position: u16, new_byte: u8?) {
+  var input = copy pumpset
+  index = Int(position) % input.size
+  if new_byte is some(byte) { input[index] = byte } else { input.truncate(index) }
+  found = analysis.analyze(input) catch _ { return }
+  expect found.modes.all(mode => mode.frequency > 0.0 and mode.frequency.is_finite())
+  expect report.write(found).ends_with("\n")
 }

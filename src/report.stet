@@ -1,37 +1,95 @@
 // Lays the results out as text.
 import printf
 import unicode
-import ./modes { Mode }
+import ./analysis { Analysis }
 import ./referred { Referred }
 import ./strain { Strain }
-import ./train { Train }
+import ./train { SpeedRange, Train }
 
-pub fn referred_train(train: Train, referred: Referred) -> Text {
-  var masses: List<List<Text>> = [["mass", "speed ratio", "inertia (kg m^2)"]]
-  for index, mass in referred.masses {
-    masses.push([train.masses[index].name, mass.ratio.text(), number(mass.inertia)])
+pub fn write(found: Analysis) -> Text {
+  var sections: List<Text> = [referred_masses(found.train, found.referred)]
+  if not found.train.shafts.is_empty() {
+    sections.push(referred_shafts(found.train, found.referred))
   }
 
-  var shafts: List<List<Text>> = [["shaft", "stiffness (N m/rad)"]]
-  for index, spring in referred.springs {
-    shafts.push([train.shafts[index].name, number(spring.stiffness)])
-  }
-
-  reference = train.masses[train.reference].name
-  section("Masses, referred to {reference}", masses, [:left, :right, :right])
-    + "\n"
-    + section("Shafts, referred to {reference}", shafts, [:left, :right])
+  sections.push(mode_list(found))
+  if not found.resonances.is_empty() { sections.push(resonance_list(found)) }
+  sections.push(barred_list(found))
+  sections.join("\n")
 }
 
-pub fn mode_list(train: Train, modes: [Mode], strains: [Strain]) -> Text {
-  if modes.is_empty() { return "No modes: the train can only turn as a whole.\n" }
+fn referred_masses(train: Train, referred: Referred) -> Text {
+  var rows: List<List<Text>> = [["mass", "speed ratio", "inertia (kg m^2)"]]
+  for index, mass in referred.masses {
+    rows.push([train.masses[index].name, mass.ratio.text(), number(mass.inertia)])
+  }
+
+  section("Masses, referred to {train.reference_name()}", rows, [:left, :right, :right])
+}
+
+fn referred_shafts(train: Train, referred: Referred) -> Text {
+  var rows: List<List<Text>> = [["shaft", "stiffness (N m/rad)"]]
+  for index, spring in referred.springs {
+    rows.push([train.shafts[index].name, number(spring.stiffness)])
+  }
+
+  section("Shafts, referred to {train.reference_name()}", rows, [:left, :right])
+}
+
+fn mode_list(found: Analysis) -> Text {
+  if found.modes.is_empty() { return "No modes: the train can only turn as a whole.\n" }
   var rows: List<List<Text>> = [["mode", "Hz", "strains most"]]
-  for index, mode in modes {
-    rows.push(["{index + 1}", number(mode.frequency), describe_strain(train, strains[index])])
+  for index, mode in found.modes {
+    rows.push([
+      "{index + 1}",
+      number(mode.frequency),
+      describe_strain(found.train, found.strains[index]),
+    ])
   }
 
   section("Modes", rows, [:right, :right, :left])
 }
+
+fn resonance_list(found: Analysis) -> Text {
+  var rows: List<List<Text>> = [["rpm", "mode", "pulses from", "per turn", "bars"]]
+  for resonance in found.resonances {
+    rows.push([
+      resonance.speed.to_fixed(2),
+      "{resonance.mode + 1}",
+      found.train.masses[resonance.pulses.mass].name,
+      "{resonance.pulses.per_turn}",
+      span(resonance.band),
+    ])
+  }
+
+  title = "Resonances, by the speed of {found.train.reference_name()}"
+  section(title, rows, [:right, :right, :left, :right, :left])
+}
+
+fn barred_list(found: Analysis) -> Text {
+  // This mustn't read as a clean result, since nothing was looked for.
+  if found.train.pulses.is_empty() { return "No speeds were checked: the file has no pulses.\n" }
+
+  scope = "of {found.train.reference_name()} from {span(found.train.running)} rpm, "
+    + "with a margin of {found.train.margin}%"
+  if found.barred.is_empty() { return "No barred speeds {scope}.\n" }
+  rows = found.barred.map(range => {
+    causes = found.resonances
+      .filter(resonance => range.low <= resonance.band.low <= range.high)
+      .map(resonance => resonance.mode)
+    row: List<Text> = [
+      "{range.low}",
+      "to",
+      "{range.high}",
+      mode_numbers(Set.of(causes).keys().sorted()),
+    ]
+    row
+  })
+
+  section("Barred speeds {scope}", rows, [:right, :left, :right, :left])
+}
+
+fn span(range: SpeedRange) -> Text { "{range.low} to {range.high}" }
 
 fn describe_strain(train: Train, strain: Strain) -> Text {
   names = strain.shafts.map(shaft => train.shafts[shaft].name).join(", ")

@@ -44,6 +44,8 @@ pub data Train {
   running: SpeedRange,  // The speeds at which the reference runs.
 }
 
+pub fn Train.reference_name(self) -> Str { @masses[@reference].name }
+
 // Why a train is refused. `line` is none if no one line is at fault.
 pub data Refusal { line: Int? = none, reason: Text }
 

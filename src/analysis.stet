@@ -1,0 +1,41 @@
+// Takes a train's file through every step. It either refuses the train or has all of the results.
+import ./barred
+import ./modes { Mode }
+import ./parse
+import ./referred { Referred }
+import ./resonance { Resonance }
+import ./strain { Strain }
+import ./train { Rpm, SpeedRange, Train }
+
+// There's a Strain for each mode.
+pub data Analysis {
+  train: Train,
+  referred: Referred,
+  modes: List<Mode>,
+  strains: List<Strain>,
+  resonances: List<Resonance>,
+  barred: List<SpeedRange>,
+}
+
+pub fn analyze(input: [u8]) -> Analysis {
+  claim if succeeds { barred.is_sorted_and_apart(result.barred) }
+  claim if succeeds {
+    every speed: Rpm {
+      barred.covers(result.barred, speed)
+        == barred.covers(result.resonances.map(each => each.band), speed)
+    }
+  }
+
+  entered = parse.parse(input)
+  equivalent = referred.refer(entered)
+  found = modes.solve(equivalent)
+  resonances = resonance.find(entered, equivalent, found)
+  Analysis {
+    train: entered,
+    referred: equivalent,
+    modes: found,
+    strains: strain.most_strained(found, equivalent.springs),
+    barred: barred.merge(resonances.map(each => each.band)),
+    resonances,
+  }
+}
