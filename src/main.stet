@@ -1,4 +1,4 @@
-// resonance FILE
+// resonance [--shapes] FILE
 //
 // Reads a drivetrain from a file, and prints a report on it. Only this module uses ports.
 import cli
@@ -10,6 +10,7 @@ import ./report
 // Finds the twisting modes of a geared drivetrain, and the running speeds to avoid.
 data Options {
   file: cli.FileOrDash,  // the drivetrain, or - for standard input
+  shapes: Bool,          // also print each mode's shape, and the twist and torque in each shaft
 }
 
 Options is cli.Cli { file as "FILE" }
@@ -25,7 +26,7 @@ fn main() -> u8 {
   }
 
   found = analysis.analyze(input) catch refusal { return report_error(1, refusal.message()) }
-  io.with_stdout(add => add(report.write(found))) catch e {
+  io.with_stdout(add => add(report.write(found, with_shapes: options.shapes))) catch e {
     return report_error(3, "the output is incomplete: {e}")
   }
 

@@ -123,5 +123,28 @@ test "a damaged file is refused or reported on, and never crashes" (position: u1
   if new_byte is some(byte) { input[index] = byte } else { input.truncate(index) }
   found = analysis.analyze(input) catch _ { return }
   expect found.modes.all(mode => mode.frequency > 0.0 and mode.frequency.is_finite())
-  expect report.write(found).ends_with("\n")
+  expect report.write(found, with_shapes: true).ends_with("\n")
+}
+
+test "--shapes gives referred angles, and each real shaft's twist and torque" with scenarios {
+  // Referred to a, b has an inertia of 4, and both shafts have a stiffness of 400.
+  input = "mass a 4\nmass g 0\nmass h 0\nmass b 1\nspeed a 0 1\n"
+    + "shaft slow a g 400\nmesh g 40 h 20\nshaft fast h b 100"
+  expected = """
+    Shape of mode 1, at 1.59155 Hz
+      mass  referred angle (rad)
+      a                   1.0000
+      g                   0.0000
+      h                   0.0000
+      b                  -1.0000
+
+    Shafts in mode 1
+      shaft  real twist (rad)  real torque (N m)  strain energy
+      slow                  1                400          50.0%
+      fast                  2                200          50.0%
+    """
+  with_tool(() => {
+    expect run_command("--shapes -", input: input).stdout.contains(expected)
+    expect not run_command("-", input: input).stdout.contains("Shape")
+  })
 }

@@ -2,17 +2,25 @@
 import printf
 import unicode
 import ./analysis { Analysis }
+import ./modes { Mode }
 import ./referred { Referred }
 import ./strain { Strain }
 import ./train { SpeedRange, Train }
 
-pub fn write(found: Analysis) -> Text {
+pub fn write(found: Analysis, with_shapes: Bool) -> Text {
   var sections: List<Text> = [referred_masses(found.train, found.referred)]
   if not found.train.shafts.is_empty() {
     sections.push(referred_shafts(found.train, found.referred))
   }
 
   sections.push(mode_list(found))
+  if with_shapes {
+    for index, mode in found.modes {
+      sections.push(mode_angles(found, index + 1, mode))
+      sections.push(mode_twists(found, index + 1, mode))
+    }
+  }
+
   if not found.resonances.is_empty() { sections.push(resonance_list(found)) }
   sections.push(barred_list(found))
   sections.join("\n")
@@ -48,6 +56,31 @@ fn mode_list(found: Analysis) -> Text {
   }
 
   section("Modes", rows, [:right, :right, :left])
+}
+
+fn mode_angles(found: Analysis, mode_number: Int, mode: Mode) -> Text {
+  var rows: List<List<Text>> = [["mass", "referred angle (rad)"]]
+  for index, mass in found.referred.masses {
+    // Adding 0 turns -0 into 0, so that a mass which stands still has no sign.
+    rows.push([
+      found.train.masses[index].name,
+      (mode.angles[mass.body].round_to(4) + 0.0).to_fixed(4),
+    ])
+  }
+
+  section("Shape of mode {mode_number}, at {number(mode.frequency)} Hz", rows, [:left, :right])
+}
+
+// A designer works out stress from the real shaft, so these aren't referred.
+fn mode_twists(found: Analysis, mode_number: Int, mode: Mode) -> Text {
+  shares = strain.energy_shares(mode, found.referred.springs)
+  var rows: List<List<Text>> = [["shaft", "real twist (rad)", "real torque (N m)", "strain energy"]]
+  for index, shaft in found.train.shafts {
+    twist = (mode.twists[index] * found.referred.masses[shaft.from].speed).abs()
+    rows.push([shaft.name, number(twist), number(twist * shaft.stiffness), percent(shares[index])])
+  }
+
+  section("Shafts in mode {mode_number}", rows, [:left, :right, :right, :right])
 }
 
 fn resonance_list(found: Analysis) -> Text {
