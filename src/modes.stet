@@ -22,6 +22,9 @@ data Removal { body: Size, stiffness: F64, neighbors: List<Neighbor> }
 
 // Returns the modes, slowest first. There's one fewer than there are bodies with inertia.
 pub fn solve(referred: Referred) -> List<Mode> {
+  claim result.size
+    == referred.body_count - referred.body_inertias().count(inertia => inertia == 0.0) - 1
+
   inertias = referred.body_inertias()
   removals = remove_bodies(referred, inertias)
   light_count = inertias.count(inertia => inertia == 0.0)
@@ -37,9 +40,14 @@ pub fn solve(referred: Referred) -> List<Mode> {
 
 // Takes out all of the bodies but one.
 fn remove_bodies(referred: Referred, inertias: [F64]) -> List<Removal> {
+  require referred.body_count >= 1
+  claim result.size == referred.body_count - 1
+
   var between = stiffness_between_bodies(referred)
   var left = List<Size>.filled_by(referred.body_count, body => body), removals = List<Removal>()
   while left.size > 1 {
+    invariant left.size >= 1 and left.size + removals.size == referred.body_count
+
     next =
       left.find_max_by(body => urgency(inertias[body], between[body])) else panic("some are left")
     removals.push(remove_body(edit between, left.remove(next)))
