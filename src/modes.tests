@@ -99,7 +99,7 @@ fn exact(value: F64) -> Integer {
 }
 
 test "the modes are exactly the train's own, without its free rotation" (seed: Int, reference: u8) {
-  sample = samples.sample(seed, decades: each(1.0, 6.0, 28.0))
+  sample = samples.sample(seed, decades: each(0.0, 1.0, 6.0, 28.0))
   modes = modes_of(sample.text, "m{Int(reference) % sample.masses.size}")
   expect count_below(sample, 1e40) == modes.size + 1
   for i, mode in modes {
@@ -123,7 +123,7 @@ test "a shaft that's all but rigid still carries the right torque" {
 }
 
 test "each shape obeys Newton's law in the real train, and no two are alike" (seed: Int) {
-  sample = samples.sample(seed, decades: each(1.0, 6.0, 28.0))
+  sample = samples.sample(seed, decades: each(0.0, 1.0, 6.0, 28.0))
   modes = modes_of(sample.text, "m0")
   for i, mode in modes {
     // These are the torques on each body, as felt at m0.

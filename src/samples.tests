@@ -8,7 +8,8 @@ pub data Shaft { from: Size, to: Size, stiffness: F64 }
 pub data Sample { masses: List<Mass>, shafts: List<Shaft>, body_count: Size, text: Text }
 
 // The train has branches, gears, loops and masses with no inertia. Its inertias and stiffnesses lie
-// within `decades` powers of ten of 1. The text lacks only the line for the speed.
+// within `decades` powers of ten of 1, so with 0 many modes share a frequency. The text has no line
+// for the speed.
 pub fn sample(seed: Int, decades: F64) -> Sample {
   var rng = random.new(seed)
   var made = Sample { masses: [], shafts: [], body_count: 1, text: "" }

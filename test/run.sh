@@ -20,7 +20,12 @@ expect_text() {
 
 printf 'mass a 2\nmass b 3\nshaft s a b 120000\nspeed a 0 4000\n' > discs
 expect_exit 0 "$PROGRAM" discs
-expect_text out 'Masses, referred to a'
+expect_text out '50.3292  s (100.0% of the strain energy)'
+
+{ cat discs; echo 'mesh a 20 b 30'; } > jammed
+expect_exit 1 "$PROGRAM" - < jammed
+expect_text err 'conflicting ratios'
+test ! -s out
 
 expect_exit 2 "$PROGRAM" missing
 expect_text err 'no such file or folder'
