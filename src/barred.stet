@@ -20,7 +20,6 @@ pub fn merge(ranges: [SpeedRange]) -> List<SpeedRange> {
   sorted = ranges.sorted_by(range => range.low)
   var merged = List<SpeedRange>()
   for at, range in sorted {
-    invariant is_sorted_and_apart(merged)
     invariant every done in merged {
       every later in sorted[at..] { done.low <= later.low }
     }

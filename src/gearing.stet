@@ -38,7 +38,10 @@ pub fn speeds(train: Train) -> List<Ratio> {
     fail conflict(train, visits, link)
   }
 
+  // Every shaft has a link that was just checked,
   prove every i, _ in train.shafts { links[i].agrees(found) }
+
+  // and so has every mesh.
   prove every i, _ in train.meshes { links[train.shafts.size + i].agrees(found) }
   found
 }

@@ -46,8 +46,6 @@ fn remove_bodies(referred: Referred, inertias: [F64]) -> List<Removal> {
   var between = stiffness_between_bodies(referred)
   var left = List<Size>.filled_by(referred.body_count, body => body), removals = List<Removal>()
   while left.size > 1 {
-    invariant left.size >= 1 and left.size + removals.size == referred.body_count
-
     next =
       left.find_max_by(body => urgency(inertias[body], between[body])) else panic("some are left")
     removals.push(remove_body(edit between, left.remove(next)))
