@@ -14,3 +14,16 @@
 5. Barred ranges come out sorted, with overlapping ones merged, and merging bars no speed that was clear.
 6. The shaft that's named for a mode is the one that strains most in it.
 7. A file with a mistake in it is refused, with the reason, and never gives part of a report.
+
+## Other rules
+- A barred range includes both ends. They're rounded outward to 0.01 rpm, and cut off at the running range. For a very slow machine, refer the train to a faster shaft.
+- A resonance just outside the running range is listed if its margin reaches in. One that's only passed on the way up to the low speed isn't, so set the low speed to 0 to see those.
+- A file with no pulses still gets its modes, and the report says that no speeds were checked.
+- A pulse count that's given twice for one mass counts once.
+- Shafts whose shares of the strain energy agree to one part in a million are all named.
+- Modes whose frequencies agree that closely can blend, so each shaft is judged by the blend that's worst for it. `--shapes` shows one possible set of shapes for them.
+- Gear teeth don't give, and every gear's axis is fixed. Nothing can be tied to the ground.
+- A shaft whose two ends are tied together by gears is accepted, and never twists.
+- Some mass has to have inertia, and no shaft or mesh may join a mass to itself. Two masses, or two shafts, can't share a name.
+- Inertias other than 0, stiffnesses, pulse counts and the sizes of speed ratios run from 1e-30 to 1e30, and so do inertias and stiffnesses once they're referred. That keeps the arithmetic from overflowing.
+- A speed is a plain decimal with at most two places. Its count of hundredths, like a count of teeth, has to fit in a signed 64-bit integer.
