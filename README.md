@@ -52,7 +52,7 @@ There's no limit on the number of masses, but the time grows as its cube: 300 ta
 Proved, for every run that gives a report:
 - Barred ranges are sorted, and no two overlap or touch. Together they bar exactly the speeds that the listed resonances bar, and those are all in the running range.
 - Scaling a gear ratio and comparing two are exact, and no ratio is 0.
-- There's one mode fewer than there are bodies with inertia, where gears in mesh count as one body. That the one left out is the free rotation is only tested.
+- There's one mode fewer than there are bodies with inertia, where gears in mesh count as one body. Grouping the gears into bodies, and that the mode left out is the free rotation, are only tested.
 
 Checked on every run, with a proof that the check is exact and misses no shaft or mesh:
 - The speed ratios agree with every shaft and every pair of gears, so a loop that conflicts is never accepted.

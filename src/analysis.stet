@@ -26,6 +26,14 @@ pub fn analyze(input: [u8]) -> Analysis {
     }
   }
 
+  claim if succeeds {
+    every speed: Rpm {
+      if barred.covers(result.barred, speed) {
+        result.train.running.low <= speed <= result.train.running.high
+      }
+    }
+  }
+
   entered = parse.parse(input)
   equivalent = referred.refer(entered)
   found = modes.solve(equivalent)

@@ -9,6 +9,10 @@ pub data Resonance { speed: F64, mode: Size, pulses: Pulses, band: SpeedRange }
 // Returns the resonances that bar some running speed, slowest first. One that's just outside the
 // running range counts if its margin reaches in.
 pub fn find(train: Train, referred: Referred, modes: [Mode]) -> List<Resonance> {
+  claim every resonance in result {
+    train.running.low <= resonance.band.low and resonance.band.high <= train.running.high
+  }
+
   var found = List<Resonance>()
   for index, mode in modes {
     for pulses in train.pulses {
