@@ -37,6 +37,13 @@ test "two discs with light gears between them" {
   expect has_frequencies(modes_of(text, each("a", "b", "g")), [100.0])
 }
 
+test "two paths of gears between the same wheels are as stiff as their shafts side by side" {
+  // Referred to a, b has an inertia of 3, and the shafts have stiffnesses of 80 and 40.
+  paths = "mesh a 40 p 20\nshaft s p q 20\nmesh q 20 b 40\nmesh a 20 u 40\nshaft t u v 160\nmesh v 40 b 20"
+  masses = "mass a 2\nmass b 3\nmass p 0\nmass q 0\nmass u 0\nmass v 0"
+  expect has_frequencies(modes_of("{masses}\n{paths}", each("a", "q", "u")), [100.0])
+}
+
 test "a uniform chain has the textbook frequencies" {
   count = 40
   var text = "mass m0 1\n"
@@ -99,7 +106,7 @@ fn exact(value: F64) -> Integer {
 }
 
 test "the modes are exactly the train's own, without its free rotation" (seed: Int, reference: u8) {
-  sample = samples.sample(seed, decades: each(0.0, 1.0, 6.0, 28.0))
+  sample = samples.sample(seed, decades: each(0.0, 1.0, 6.0, 28.0), gear_loops: each(0, 1, 3))
   modes = modes_of(sample.text, "m{Int(reference) % sample.masses.size}")
   expect count_below(sample, 1e40) == modes.size + 1
   for i, mode in modes {
@@ -123,7 +130,7 @@ test "a shaft that's all but rigid still carries the right torque" {
 }
 
 test "each shape obeys Newton's law in the real train, and no two are alike" (seed: Int) {
-  sample = samples.sample(seed, decades: each(0.0, 1.0, 6.0, 28.0))
+  sample = samples.sample(seed, decades: each(0.0, 1.0, 6.0, 28.0), gear_loops: each(0, 1, 3))
   modes = modes_of(sample.text, "m0")
   for i, mode in modes {
     // These are the torques on each body, as felt at m0.

@@ -1,4 +1,5 @@
 import ./parse
+import ./samples
 
 const geared = """
   mass engine 10
@@ -41,4 +42,11 @@ test "gears that take a number out of range are refused" {
   }
 
   expect found == "{message} isn't from 1e-30 to 1e30"
+}
+
+test "masses share a body just when meshes join them, in a loop or not" (seed: Int) {
+  sample = samples.sample(seed, decades: 1.0, gear_loops: each(0..5))
+  referred = refer(parse.parse("{sample.text}speed m0 0 1"))
+  expect referred.masses.map(mass => mass.body) == sample.masses.map(mass => mass.body)
+  expect referred.body_count == sample.body_count
 }

@@ -27,7 +27,7 @@ test "a machine that's geared up meets a mode at a lower speed of the reference"
 
 // This goes the other way from the program: it picks a running speed, and works out its pulses.
 test "a running speed is barred just when a pulse is near a mode there" (seed: Int) {
-  sample = samples.sample(seed, decades: 1.0)
+  sample = samples.sample(seed, decades: 1.0, gear_loops: each(0, 1))
   var rng = random.stream(seed, 1)
   reference = rng.below(sample.masses.size)
   margin = rng.between(0, 30)

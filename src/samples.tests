@@ -9,8 +9,8 @@ pub data Sample { masses: List<Mass>, shafts: List<Shaft>, body_count: Size, tex
 
 // The train has branches, gears, loops and masses with no inertia. Its inertias and stiffnesses lie
 // within `decades` powers of ten of 1, so with 0 many modes share a frequency. The text has no line
-// for the speed.
-pub fn sample(seed: Int, decades: F64) -> Sample {
+// for the speed. Shafts close some loops, and meshes close `gear_loops` more.
+pub fn sample(seed: Int, decades: F64, gear_loops: Size) -> Sample {
   var rng = random.new(seed)
   var made = Sample { masses: [], shafts: [], body_count: 1, text: "" }
   made.add_mass(Mass { inertia: amount(edit rng, decades), turns: 1, body: 0 })
@@ -37,6 +37,13 @@ pub fn sample(seed: Int, decades: F64) -> Sample {
     }
   }
 
+  for _ in 0..gear_loops {
+    from = rng.below(made.masses.size)
+    to = (from + rng.between(1, made.masses.size - 1)) % made.masses.size
+    made.add_mesh(from, to)
+    made.join_bodies(made.masses[from].body, made.masses[to].body)
+  }
+
   made
 }
 
@@ -58,4 +65,18 @@ fn Sample.add_mesh(edit self, from: Size, to: Size) {
   (a, b) = (@masses[from].turns, @masses[to].turns)
   kind = if a.sign() == b.sign() { "internal" } else { "" }
   @text.add("mesh m{from} {10 * b.abs()} m{to} {10 * a.abs()} {kind}\n")
+}
+
+// The bodies stay numbered in the order of their first masses.
+fn Sample.join_bodies(edit self, a: Size, b: Size) {
+  if a == b { return }
+  for edit mass in @masses {
+    if mass.body == max(a, b) {
+      mass.body = min(a, b)
+    } else if mass.body > max(a, b) {
+      mass.body -= 1
+    }
+  }
+
+  @body_count -= 1
 }

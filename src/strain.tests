@@ -36,7 +36,7 @@ test "a shaft that gears hold at both ends isn't named" {
 // Stiffening a shaft by a small fraction raises omega^2 by that fraction times the shaft's share of
 // the strain energy. This measures that, so it doesn't depend on the shapes.
 test "the named shaft is the one that the frequency depends on most" (seed: Int, reference: u8) {
-  sample = samples.sample(seed, decades: 2.0)
+  sample = samples.sample(seed, decades: 2.0, gear_loops: each(0, 1))
   name = "m{Int(reference) % sample.masses.size}"
   equivalent = referred.refer(parse.parse("{sample.text}speed {name} 0 1"))
   before = modes.solve(equivalent)
