@@ -21,8 +21,9 @@ pub fn analyze(input: [u8]) -> Analysis {
   claim if succeeds { barred.is_sorted_and_apart(result.barred) }
   claim if succeeds {
     every speed: Rpm {
-      barred.covers(result.barred, speed)
-        == barred.covers(result.resonances.map(each => each.band), speed)
+      bands = result.resonances.map(each => each.band)
+      barred.covers(result.barred, speed) == barred.covers(bands, speed)
+        and barred.covers_just_above(result.barred, speed) == barred.covers_just_above(bands, speed)
     }
   }
 
