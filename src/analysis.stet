@@ -35,6 +35,32 @@ pub fn analyze(input: [u8]) -> Analysis {
     }
   }
 
+  // The results are about the train in the file, with all of its pulses.
+  claim if succeeds {
+    parse.parse(input) returns train and identical(result.train, train)
+  }
+
+  claim if succeeds {
+    resonance.misses_none(result.resonances, result.train, result.referred, result.modes)
+  }
+
+  claim if succeeds {
+    every each in result.resonances {
+      resonance.is_real(each, result.train, result.referred, result.modes)
+    }
+  }
+
+  // Whatever resonances are listed, a speed is barred just when some pulses are near some mode.
+  claim if succeeds {
+    every speed: Rpm {
+      barred.covers(result.barred, speed) == any mode in result.modes {
+        any pulses in result.train.pulses {
+          resonance.is_too_near(speed, mode, pulses, result.train, result.referred)
+        }
+      }
+    }
+  }
+
   entered = parse.parse(input)
   equivalent = referred.refer(entered)
   found = modes.solve(equivalent)

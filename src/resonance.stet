@@ -6,16 +6,84 @@ import ./train { Margin, Pulses, Rpm, SpeedRange, Train }
 // `speed` is the reference's, in rpm, and `band` is the running speeds that are too near it.
 pub data Resonance { speed: F64, mode: Size, pulses: Pulses, band: SpeedRange }
 
+// Says that the train can run at this speed, and that it's within the margin of the one at which
+// these pulses have the mode's frequency. The ends of the margin are rounded outward.
+pub spec fn is_too_near(
+  speed: Rpm,
+  mode: Mode,
+  pulses: Pulses,
+  train: Train,
+  referred: Referred,
+) -> Bool {
+  machine = referred.masses.get(pulses.mass) else return false
+  resonant = 60.0 * mode.frequency / (pulses.per_turn * machine.speed.abs())
+  lowest = Rpm.from_float(resonant * (100.0 - train.margin) / 100.0, :floor)
+  highest = Rpm.from_float(resonant * (100.0 + train.margin) / 100.0, :ceiling)
+  train.running.low <= speed <= train.running.high
+    and lowest is some(low)
+    and low <= speed <= (highest else speed)
+}
+
+// Every mode is set against every pulse rate. Each speed that's too near is in a band that names
+// that mode and those pulses.
+pub spec fn misses_none(
+  found: [Resonance],
+  train: Train,
+  referred: Referred,
+  modes: [Mode],
+) -> Bool {
+  every index, mode in modes {
+    every pulses in train.pulses {
+      every speed: Rpm {
+        if is_too_near(speed, mode, pulses, train, referred) {
+          any resonance in found {
+            resonance.mode == index
+              and resonance.pulses == pulses
+              and resonance.band.low <= speed <= resonance.band.high
+          }
+        }
+      }
+    }
+  }
+}
+
+// It names one of the modes and one of the pulse rates, and bars just the speeds that they should.
+pub spec fn is_real(resonance: Resonance, train: Train, referred: Referred, modes: [Mode]) -> Bool {
+  resonance.mode < modes.size and train.pulses.has(resonance.pulses) and every speed: Rpm {
+    (resonance.band.low <= speed <= resonance.band.high)
+      == is_too_near(speed, modes[resonance.mode], resonance.pulses, train, referred)
+  }
+}
+
 // Returns the resonances that bar some running speed, slowest first. One that's just outside the
 // running range counts if its margin reaches in.
 pub fn find(train: Train, referred: Referred, modes: [Mode]) -> List<Resonance> {
+  claim misses_none(result, train, referred, modes)
+  claim every resonance in result { is_real(resonance, train, referred, modes) }
   claim every resonance in result {
     train.running.low <= resonance.band.low and resonance.band.high <= train.running.high
   }
 
   var found = List<Resonance>()
   for index, mode in modes {
-    for pulses in train.pulses {
+    invariant misses_none(found, train, referred, modes[..index])
+    invariant every resonance in found { is_real(resonance, train, referred, modes) }
+
+    for at, pulses in train.pulses {
+      invariant misses_none(found, train, referred, modes[..index])
+      invariant every resonance in found { is_real(resonance, train, referred, modes) }
+      invariant every done in train.pulses[..at] {
+        every speed: Rpm {
+          if is_too_near(speed, mode, done, train, referred) {
+            any resonance in found {
+              resonance.mode == index
+                and resonance.pulses == done
+                and resonance.band.low <= speed <= resonance.band.high
+            }
+          }
+        }
+      }
+
       per_reference_turn = pulses.per_turn * referred.masses[pulses.mass].speed.abs()
       speed = 60.0 * mode.frequency / per_reference_turn
       band = band_around(speed, train.margin, train.running) else continue

@@ -1,5 +1,5 @@
 import random
-import ./barred
+import ./analysis
 import ./parse
 import ./samples
 
@@ -17,6 +17,11 @@ expect band(2200.0) == "1980.00 to 2000.00"
 expect [450.0, 2230.0, 1e-90, 1e90].all(speed => band(speed) == "clear")
 expect band(9e16, margin: 99.99999999999999) != "clear"
 
+test "a resonance that's slower than 0.01 rpm is barred from a standstill" {
+  expect band_around(each(1e-90, 1e-20, 0.009), 10.0, SpeedRange { low: 0, high: 9 })
+    == SpeedRange { low: 0, high: 0.01 }
+}
+
 test "a machine that's geared up meets a mode at a lower speed of the reference" {
   train =
     parse.parse("mass a 1\nmass b 1\nmesh a 60 b 20\npulses a 0.5 2\npulses b 5\nspeed a 0 2000")
@@ -33,21 +38,18 @@ test "a running speed is barred just when a pulse is near a mode there" (seed: I
   margin = rng.between(0, 30)
   sources = List.filled_by(3, _ => (rng.below(sample.masses.size), F64(rng.between(1, 12)) / 2.0))
   lines = sources.map(((mass, per_turn)) => "pulses m{mass} {per_turn}\n").join("")
-  train = parse.parse("{sample.text}{lines}margin {margin}\nspeed m{reference} 1 9")
-  equivalent = referred.refer(train)
-  found = modes.solve(equivalent)
-  ranges = barred.merge(find(train, equivalent, found).map(resonance => resonance.band))
+  found = analysis.analyze("{sample.text}{lines}margin {margin}\nspeed m{reference} 1 9")
 
   for hundredths in 90..=910 {
     speed = Rpm.units(hundredths)
-    is_barred = ranges.any(range => range.low <= speed <= range.high)
+    is_barred = found.barred.any(range => range.low <= speed <= range.high)
 
     // How far this speed is outside the nearest margin, in rpm.
     var gap = F64.infinity()
     for (mass, per_turn) in sources {
       gearing = (F64(sample.masses[mass].turns) / F64(sample.masses[reference].turns)).abs()
       hertz_per_rpm = gearing * per_turn / 60.0
-      for mode in found {
+      for mode in found.modes {
         off = (F64(speed) * hertz_per_rpm - mode.frequency).abs()
         gap = min(gap, (off - mode.frequency * F64(margin) / 100.0) / hertz_per_rpm)
       }
