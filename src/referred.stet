@@ -1,11 +1,11 @@
 // Refers a train to one shaft, which leaves an equivalent train with no gears. A part that turns
 // n times as fast as the reference counts n^2 times, so that it holds the same energy as before.
-import graph
+import ./bodies
 import ./gearing
 import ./ratio { Ratio }
 import ./train { Quantity, Refusal, Train }
 
-// Gears in mesh move as one, so they make one body. Any other mass is a body of its own.
+// Gears in mesh have the same `body`.
 pub data Mass { body: Size, ratio: Ratio, speed: F64, inertia: F64 }
 
 // A shaft between two bodies. They're the same body if gears tie the shaft's ends together.
@@ -17,12 +17,11 @@ pub data Referred { masses: List<Mass>, springs: List<Spring>, body_count: Size 
 
 pub fn refer(train: Train) -> Referred {
   ratios = gearing.speeds(train)
-  var meshed = graph.UnionFind.new()
-  for mesh in train.meshes { _ = meshed.union(mesh.from, mesh.to) }
+  grouped = bodies.group(train.masses.size, train.meshes)
 
-  var masses = List<Mass>(), body_by_root = Map<Size, Size>()
+  var masses = List<Mass>()
   for index, mass in train.masses {
-    body = body_by_root.get_or_insert(meshed.find(index), body_by_root.size)
+    body = grouped.of_mass[index]
     speed = float_speed(ratios[index], mass.line)
     inertia: F64 = if mass.inertia is some(own) {
       scale(own, speed, "inertia", mass.line)
@@ -39,7 +38,7 @@ pub fn refer(train: Train) -> Referred {
     springs.push(Spring { from: masses[shaft.from].body, to: masses[shaft.to].body, stiffness })
   }
 
-  Referred { masses, springs, body_count: body_by_root.size }
+  Referred { masses, springs, body_count: grouped.count }
 }
 
 pub fn Referred.body_inertias(self) -> List<F64> {
