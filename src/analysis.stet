@@ -40,6 +40,8 @@ pub fn analyze(input: [u8]) -> Analysis {
     parse.parse(input) returns train and identical(result.train, train)
   }
 
+  claim if succeeds { referred.is_equivalent(result.referred, result.train) }
+
   claim if succeeds {
     resonance.misses_none(result.resonances, result.train, result.referred, result.modes)
   }

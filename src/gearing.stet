@@ -1,12 +1,19 @@
 // Works out how fast each mass turns, as an exact multiple of the reference's speed.
-import ./ratio { Ratio, in_proportion }
-import ./train { Mesh, Refusal, Teeth, Train }
+import ./ratio { Ratio, in_proportion, is_one }
+import ./train { Mesh, Refusal, Shaft, Teeth, Train }
 
 // A shaft or a mesh. For speeds, a shaft is like two equal gears that turn the same way.
 data Link { line: Int, from: Size, from_teeth: Teeth, to: Size, to_teeth: Teeth, reverses: Bool }
 
 // How the walk from the reference first reached a mass.
 data Visit { speed: Ratio, came_by: Link? }
+
+// Both ends of a shaft have the same speed.
+spec fn turns_as_one(shaft: Shaft, speeds: [Ratio]) -> Bool {
+  shaft.from < speeds.size
+    and shaft.to < speeds.size
+    and in_proportion(speeds[shaft.from], 1, speeds[shaft.to], 1)
+}
 
 // Both gears pass the same number of teeth a minute, and external ones turn opposite ways.
 spec fn meshes_exactly(mesh: Mesh, speeds: [Ratio]) -> Bool {
@@ -21,15 +28,18 @@ spec fn meshes_exactly(mesh: Mesh, speeds: [Ratio]) -> Bool {
     )
 }
 
+// There's a speed for each mass. The reference's is 1, and they agree with every shaft and mesh.
+pub spec fn speeds_fit(train: Train, speeds: [Ratio]) -> Bool {
+  speeds.size == train.masses.size
+    and train.reference < speeds.size
+    and is_one(speeds[train.reference])
+    and (every shaft in train.shafts { turns_as_one(shaft, speeds) })
+    and every mesh in train.meshes { meshes_exactly(mesh, speeds) }
+}
+
 // Returns each mass's speed. It refuses a train that's in pieces, or that would jam.
 pub fn speeds(train: Train) -> List<Ratio> {
-  claim if succeeds {
-    every shaft in train.shafts { in_proportion(result[shaft.from], 1, result[shaft.to], 1) }
-  }
-
-  claim if succeeds {
-    every mesh in train.meshes { meshes_exactly(mesh, result) }
-  }
+  claim if succeeds { speeds_fit(train, result) }
 
   links = links_of(train)
   visits = walk(train, links)
@@ -85,6 +95,12 @@ fn Link.agrees(self, speeds: [Ratio]) -> Bool {
 
 // Gives each mass the speed that it gets by the shortest route from the reference.
 fn walk(train: Train, links: [Link]) -> List<Visit> {
+  claim if succeeds {
+    result.size == train.masses.size and train.reference < result.size
+  }
+
+  claim if succeeds { is_one(result[train.reference].speed) }
+
   var leaving = List.filled(train.masses.size, List<Link>())
   for link in links {
     leaving[link.from].push(link)
@@ -94,6 +110,13 @@ fn walk(train: Train, links: [Link]) -> List<Visit> {
   var visits = List<Visit?>.filled(train.masses.size, none), waiting = Deque<(Size, Visit)>()
   waiting.push_back((train.reference, Visit { speed: Ratio.one(), came_by: none }))
   while waiting.pop_front() is some((mass, visit)) {
+    invariant visits.size == train.masses.size
+    invariant if visits.get(train.reference) is some(some(first)) {
+      is_one(first.speed)
+    } else {
+      waiting.first() is some((next, start)) and next == train.reference and is_one(start.speed)
+    }
+
     if visits[mass] is not none { continue }
     for link in leaving[mass] {
       waiting.push_back((link.to, Visit { speed: link.drive(visit.speed), came_by: link }))
@@ -110,7 +133,7 @@ fn walk(train: Train, links: [Link]) -> List<Visit> {
     }
   }
 
-  visits.filter_map(visit => visit)
+  visits.map(visit => visit else panic("every mass was reached"))
 }
 
 // Any link of the loop may be the mistaken one, so this lists them all.

@@ -5,6 +5,8 @@ import big { Integer }
 pub type Ratio { pub readonly numerator: Integer, pub readonly denominator: Integer }
   claim @numerator.value() != 0 and @denominator.value() > 0
 
+pub spec fn is_one(ratio: Ratio) -> Bool { ratio.numerator.value() == ratio.denominator.value() }
+
 pub fn Ratio.one() -> Ratio {
   claim result.numerator.value() == 1 and result.denominator.value() == 1
 

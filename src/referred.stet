@@ -15,12 +15,54 @@ pub data Spring { from: Size, to: Size, stiffness: F64 }
 // `ratio` as a float.
 pub data Referred { masses: List<Mass>, springs: List<Spring>, body_count: Size }
 
+// Says that `referred` is this train, with the right speeds, bodies, inertias and stiffnesses.
+pub spec fn is_equivalent(referred: Referred, train: Train) -> Bool {
+  gearing.speeds_fit(train, referred.masses.map(mass => mass.ratio))
+    and bodies.is_grouping(
+      referred.masses.map(mass => mass.body),
+      referred.body_count,
+      train.meshes,
+    )
+    and (every index, mass in referred.masses { refers_mass(mass, train.masses[index]) })
+    and referred.springs.size == train.shafts.size
+    and every index, spring in referred.springs {
+      refers_shaft(spring, train.shafts[index], referred.masses)
+    }
+}
+
+// No inertia is rounded away, so it's 0 only if it was entered as 0.
+spec fn refers_mass(mass: Mass, entered: train.Mass) -> Bool {
+  mass.ratio.to_float() == mass.speed
+    and if entered.inertia is some(own) {
+      mass.inertia == own * mass.speed * mass.speed and mass.inertia > 0.0
+    } else {
+      mass.inertia == 0.0
+    }
+}
+
+spec fn refers_shaft(spring: Spring, shaft: train.Shaft, masses: [Mass]) -> Bool {
+  masses.get(shaft.from) is some(from)
+    and masses.get(shaft.to) is some(to)
+    and spring.from == from.body
+    and spring.to == to.body
+    and spring.stiffness == shaft.stiffness * from.speed * from.speed
+}
+
 pub fn refer(train: Train) -> Referred {
+  claim if succeeds { is_equivalent(result, train) }
+
   ratios = gearing.speeds(train)
   grouped = bodies.group(train.masses.size, train.meshes)
 
   var masses = List<Mass>()
   for index, mass in train.masses {
+    invariant masses.size == index
+    invariant every at, done in masses {
+      refers_mass(done, train.masses[at])
+        and done.body == grouped.of_mass[at]
+        and identical(done.ratio, ratios[at])
+    }
+
     body = grouped.of_mass[index]
     speed = float_speed(ratios[index], mass.line)
     inertia: F64 = if mass.inertia is some(own) {
@@ -33,11 +75,16 @@ pub fn refer(train: Train) -> Referred {
   }
 
   var springs = List<Spring>()
-  for shaft in train.shafts {
+  for index, shaft in train.shafts {
+    invariant springs.size == index
+    invariant every at, done in springs { refers_shaft(done, train.shafts[at], masses) }
+
     stiffness = scale(shaft.stiffness, masses[shaft.from].speed, "stiffness", shaft.line)
     springs.push(Spring { from: masses[shaft.from].body, to: masses[shaft.to].body, stiffness })
   }
 
+  prove identical(masses.map(mass => mass.ratio), ratios)
+  prove masses.map(mass => mass.body) == grouped.of_mass
   Referred { masses, springs, body_count: grouped.count }
 }
 
