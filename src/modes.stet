@@ -22,8 +22,7 @@ data Removal { body: Size, stiffness: F64, neighbors: List<Neighbor> }
 
 // Returns the modes, slowest first. There's one fewer than there are bodies with inertia.
 pub fn solve(referred: Referred) -> List<Mode> {
-  claim result.size
-    == referred.body_count - referred.body_inertias().count(inertia => inertia == 0.0) - 1
+  claim result.size == referred.heavy_body_count() - 1
 
   inertias = referred.body_inertias()
   removals = remove_bodies(referred, inertias)

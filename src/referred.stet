@@ -6,7 +6,7 @@ import ./ratio { Ratio }
 import ./train { Quantity, Refusal, Train }
 
 // Gears in mesh have the same `body`.
-pub data Mass { body: Size, ratio: Ratio, speed: F64, inertia: F64 }
+pub data Mass { body: Size, ratio: Ratio, speed: F64, inertia: F64 } where inertia >= 0.0
 
 // A shaft between two bodies. They're the same body if gears tie the shaft's ends together.
 pub data Spring { from: Size, to: Size, stiffness: F64 }
@@ -88,9 +88,30 @@ pub fn refer(train: Train) -> Referred {
   Referred { masses, springs, body_count: grouped.count }
 }
 
+// Counts the bodies that have a mass with some inertia.
+pub spec fn Referred.heavy_body_count(self) -> Int {
+  range_list(0, @body_count).count(body => has_inertia(@masses, body))
+}
+
+spec fn has_inertia(masses: [Mass], body: Int) -> Bool {
+  any mass in masses { mass.body == body and mass.inertia > 0.0 }
+}
+
 pub fn Referred.body_inertias(self) -> List<F64> {
+  claim result.size == @body_count
+  claim every body, inertia in result { (inertia != 0.0) == has_inertia(@masses, body) }
+  claim result.count(inertia => inertia == 0.0) == @body_count - @heavy_body_count()
+
   var inertias = List.filled(@body_count, 0.0)
-  for mass in @masses { inertias[mass.body] += mass.inertia }
+  for at, mass in @masses {
+    invariant inertias.size == @body_count
+    invariant every body, inertia in inertias {
+      inertia >= 0.0 and (inertia > 0.0) == has_inertia(@masses[..at], body)
+    }
+
+    inertias[mass.body] += mass.inertia
+  }
+
   inertias
 }
 

@@ -24,6 +24,8 @@ pub fn energy_shares(mode: Mode, springs: [Spring]) -> List<F64> {
 // and the solver's choice among those means nothing. So each shaft is judged by the blend that's
 // worst for it. Its share in that blend is the sum of its shares in the solver's modes.
 pub fn most_strained(modes: [Mode], springs: [Spring]) -> List<Strain> {
+  claim result.size == modes.size
+
   var strains = List<Strain>()
   for group in same_frequency_groups(modes) {
     var worst = List.filled(springs.size, 0.0)
@@ -44,6 +46,8 @@ pub fn most_strained(modes: [Mode], springs: [Spring]) -> List<Strain> {
 }
 
 fn same_frequency_groups(modes: [Mode]) -> List<List<Size>> {
+  claim result.sum(group => group.size) == modes.size
+
   var groups = List<List<Size>>()
   for index, mode in modes {
     if edit groups.last() is some(group) and is_equal(modes[group[0]].frequency, mode.frequency) {
