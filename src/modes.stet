@@ -10,9 +10,13 @@ import math { tau }
 import ./jacobi
 import ./referred { Referred, Spring }
 
-// `frequency` is in Hz. There's an angle for each body, scaled so that the largest is 1, and a
-// twist for each spring, which is the angle of its `from` end less that of its `to` end.
-pub data Mode { frequency: F64, angles: List<F64>, twists: List<F64> }
+// In Hz. A fault in the solver has to stop the run: 0 would pass free rotation off as a mode, and a
+// NaN is near no speed, so it would bar nothing.
+pub type Frequency = F64 where 0.0 < it <= F64.max_value()
+
+// There's an angle for each body, scaled so that the largest is 1, and a twist for each spring,
+// which is the angle of its `from` end less that of its `to` end.
+pub data Mode { frequency: Frequency, angles: List<F64>, twists: List<F64> }
 
 // A neighbor, and its share of the stiffness that held a body when that was taken out.
 data Neighbor { body: Size, share: F64 }
@@ -126,7 +130,7 @@ fn leads(removals: [Removal], offsets: [F64]) -> List<List<F64>> {
   lead
 }
 
-fn shape(frequency: F64, lead: [List<F64>], inertias: [F64], springs: [Spring]) -> Mode {
+fn shape(frequency: Frequency, lead: [List<F64>], inertias: [F64], springs: [Spring]) -> Mode {
   // A mode has no angular momentum, so each angle is the body's lead over the train's mean.
   total = math.sum(inertias)
   angles = lead.map(row => math.dot(row, inertias) / total)

@@ -164,3 +164,11 @@ fn overlap(sample: Sample, a: Mode, b: Mode) -> F64 {
     mass.inertia * F64(mass.turns.pow(2)) * a.angles[mass.body] * b.angles[mass.body]
   })
 }
+
+test "the slowest and the fastest trains that a file can hold still have their frequencies" {
+  (inertia, stiffness, square) = each(("1e30", "1e-30", 2e-60), ("1e-30", "1e30", 2e60))
+  text = "mass a {inertia}\nmass b {inertia}\nshaft s a b {stiffness}"
+  expect has_frequencies(modes_of(text), [square])
+}
+
+expect [0.0, -1.0, F64.infinity(), F64.nan()].all(hertz => Frequency.of(hertz) is none)
