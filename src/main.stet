@@ -20,6 +20,20 @@ fn report_error(exit_code: u8, message: Str) -> u8 {
 }
 
 fn main() -> u8 {
+  // A run that succeeds prints the report on what `analyze` made of the input, and nothing else.
+  claim result != 0 or cli.report called or any cli.read<Options>(_, _, _, _, _) returned options {
+    any analysis.analyze(_) returned found {
+      io.printed() == report.write(found, with_shapes: options.shapes).bytes
+    }
+  }
+
+  claim before analysis.analyze(input) {
+    any io.Reader.read_all(_, _) returned bytes { bytes == input }
+  }
+
+  // A train that's refused exits with 1, and gets no part of a report.
+  claim if analysis.analyze failed _ { result == 1 and io.printed() == "" }
+
   options = cli.read<Options>("resonance") catch e { return cli.report(e) }
   input = io.reader_or_stdin(options.file.path()).read_all() catch e {
     return report_error(2, "{e}")
