@@ -4,6 +4,7 @@ import unicode
 import ./analysis { Analysis }
 import ./modes { Mode }
 import ./referred { Referred }
+import ./resonance
 import ./strain { Strain }
 import ./train { SpeedRange, Train }
 
@@ -107,15 +108,8 @@ fn barred_list(found: Analysis) -> Text {
     + "with a margin of {found.train.margin}%"
   if found.barred.is_empty() { return "No barred speeds {scope}.\n" }
   rows = found.barred.map(range => {
-    causes = found.resonances
-      .filter(resonance => range.low <= resonance.band.low <= range.high)
-      .map(resonance => resonance.mode)
-    row: List<Text> = [
-      "{range.low}",
-      "to",
-      "{range.high}",
-      mode_numbers(Set.of(causes).keys().sorted()),
-    ]
+    causes = resonance.modes_barring(range, found.resonances)
+    row: List<Text> = ["{range.low}", "to", "{range.high}", mode_numbers(causes)]
     row
   })
 

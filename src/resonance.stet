@@ -94,6 +94,30 @@ pub fn find(train: Train, referred: Referred, modes: [Mode]) -> List<Resonance> 
   found.sorted_by(resonance => resonance.speed)
 }
 
+// Returns the modes that bar some speed in this range, in order and each once.
+pub fn modes_barring(range: SpeedRange, resonances: [Resonance]) -> List<Size> {
+  claim every i in 1..result.size { result[i - 1] < result[i] }
+  claim every mode: Size {
+    result.has(mode) == any resonance in resonances {
+      resonance.mode == mode and any speed: Rpm {
+        range.low <= speed <= range.high and resonance.band.low <= speed <= resonance.band.high
+      }
+    }
+  }
+
+  // If two ranges share any speed, they share the higher of their low ends.
+  prove every resonance in resonances {
+    shared = max(range.low, resonance.band.low)
+    resonance.band.overlaps(range) == (shared <= range.high and shared <= resonance.band.high)
+  }
+
+  var causes =
+    resonances.filter(resonance => resonance.band.overlaps(range)).map(resonance => resonance.mode)
+  causes.sort()
+  causes.dedup()
+  causes
+}
+
 // Returns the running speeds within the margin, if there are any. The ends are rounded outward
 // here, before any merging, so that ranges which are printed apart really are apart.
 fn band_around(speed: F64, margin: Margin, running: SpeedRange) -> SpeedRange? {

@@ -15,6 +15,10 @@ pub type Margin = F64 where 0.0 <= it < 100.0
 // Both ends are included.
 pub data SpeedRange { low: Rpm, high: Rpm } where low <= high
 
+pub fn SpeedRange.overlaps(self, other: SpeedRange) -> Bool {
+  @low <= other.high and other.low <= @high
+}
+
 // `inertia` is in kg m^2, and is none for a gear or a joint that's too light to count.
 pub data Mass { line: Int, name: Text, inertia: Quantity? }
 
