@@ -1,4 +1,3 @@
-import big { Integer }
 import math { pi }
 import ./parse
 import ./samples { Sample }
@@ -62,56 +61,13 @@ test "a very slow mode is kept beside a very fast one" {
   expect has_frequencies(modes_of(text), [1e-30, 2e30])
 }
 
-// Counts the train's natural frequencies below this one, free rotation included, with no rounding
-// and without solving for any. That's how often the leading minors of K - omega^2 M change sign.
-fn count_below(sample: Sample, frequency: F64) -> Int {
-  size = sample.body_count
-  var matrix = List.filled(size, List.filled(size, Integer.from_int(0)))
-  for mass in sample.masses {
-    term = exact((frequency * tau).powi(2)).mul(exact(mass.inertia)).mul_int(mass.turns.pow(2))
-    matrix[mass.body][mass.body] = matrix[mass.body][mass.body].sub(term)
-  }
-
-  for shaft in sample.shafts {
-    ends = [(sample.masses[shaft.from], 1), (sample.masses[shaft.to], -1)]
-    for (a, a_sign) in ends {
-      for (b, b_sign) in ends {
-        term = exact(shaft.stiffness).mul(exact(1.0)).mul_int(a_sign * a.turns * b_sign * b.turns)
-        matrix[a.body][b.body] = matrix[a.body][b.body].add(term)
-      }
-    }
-  }
-
-  // Bareiss's elimination leaves each leading minor on the diagonal.
-  var previous = Integer.from_int(1), changes = 0
-  for k in 0..size {
-    minor = matrix[k][k]
-    if minor.sign() != previous.sign() { changes += 1 }
-    for i in k + 1..size {
-      for j in k + 1..size {
-        cross = matrix[i][j].mul(minor).sub(matrix[i][k].mul(matrix[k][j]))
-        matrix[i][j] = (cross.div_rem_floor(previous) else panic("no minor is 0")).quotient
-      }
-    }
-
-    previous = minor
-  }
-
-  changes
-}
-
-// Scales a float up until it's whole.
-fn exact(value: F64) -> Integer {
-  Integer.from_float(value.ldexp(300)) else panic("it's finite")
-}
-
 test "the modes are exactly the train's own, without its free rotation" (seed: Int, reference: u8) {
   sample = samples.sample(seed, decades: each(0.0, 1.0, 6.0, 28.0), gear_loops: each(0, 1, 3))
   modes = modes_of(sample.text, "m{Int(reference) % sample.masses.size}")
-  expect count_below(sample, 1e40) == modes.size + 1
+  expect sample.count_below(1e40) == modes.size + 1
   for i, mode in modes {
-    expect count_below(sample, mode.frequency * (1.0 - 1e-12)) <= i + 1
-    expect count_below(sample, mode.frequency * (1.0 + 1e-12)) >= i + 2
+    expect sample.count_below(mode.frequency * (1.0 - 1e-12)) <= i + 1
+    expect sample.count_below(mode.frequency * (1.0 + 1e-12)) >= i + 2
   }
 }
 

@@ -1,5 +1,7 @@
 // Random trains for tests. Each comes with its speeds and bodies, which are chosen here and not
 // worked out by the program.
+import big { Integer }
+import math { tau }
 import random
 
 // Mass i is named "m{i}". It makes `turns` turns in the time that each other mass makes its own.
@@ -79,4 +81,47 @@ fn Sample.join_bodies(edit self, a: Size, b: Size) {
   }
 
   @body_count -= 1
+}
+
+// Counts the train's natural frequencies below this one, free rotation included, with no rounding
+// and without solving for any. That's how often the leading minors of K - omega^2 M change sign.
+pub fn Sample.count_below(self, frequency: F64) -> Int {
+  size = @body_count
+  var matrix = List.filled(size, List.filled(size, Integer.from_int(0)))
+  for mass in @masses {
+    term = exact((frequency * tau).powi(2)).mul(exact(mass.inertia)).mul_int(mass.turns.pow(2))
+    matrix[mass.body][mass.body] = matrix[mass.body][mass.body].sub(term)
+  }
+
+  for shaft in @shafts {
+    ends = [(@masses[shaft.from], 1), (@masses[shaft.to], -1)]
+    for (a, a_sign) in ends {
+      for (b, b_sign) in ends {
+        term = exact(shaft.stiffness).mul(exact(1.0)).mul_int(a_sign * a.turns * b_sign * b.turns)
+        matrix[a.body][b.body] = matrix[a.body][b.body].add(term)
+      }
+    }
+  }
+
+  // Bareiss's elimination leaves each leading minor on the diagonal.
+  var previous = Integer.from_int(1), changes = 0
+  for k in 0..size {
+    minor = matrix[k][k]
+    if minor.sign() != previous.sign() { changes += 1 }
+    for i in k + 1..size {
+      for j in k + 1..size {
+        cross = matrix[i][j].mul(minor).sub(matrix[i][k].mul(matrix[k][j]))
+        matrix[i][j] = (cross.div_rem_floor(previous) else panic("no minor is 0")).quotient
+      }
+    }
+
+    previous = minor
+  }
+
+  changes
+}
+
+// Scales a float up until it's whole.
+fn exact(value: F64) -> Integer {
+  Integer.from_float(value.ldexp(300)) else panic("it's finite")
 }
