@@ -1,5 +1,6 @@
 // These tests read the printed report back, and compare it with the drawn train itself. They use
 // none of the program's own steps to work out what it should say.
+import math { tau }
 import random
 import ./samples { Sample }
 
@@ -155,4 +156,69 @@ test "each barred range spans its resonances, and names just their modes" (seed:
   }
 
   expect spanned == resonances.size
+}
+
+// Angles are printed to four places.
+const angle_rounding = 0.00005
+
+// Returns the angle that each mass really turns through, in the mode with this number.
+fn Printout.real_angles(self, number: Int) -> List<F64> {
+  List.filled_by(@sample.masses.size, mass => {
+    value(@row("Shape of mode {number},", "m{mass}")[1]) * @speed(mass)
+  })
+}
+
+test "the printed shapes obey Newton's law, and their largest angle is 1" (seed: Int) {
+  sample = samples.sample(seed, decades: each(0.0, 1.0), gear_loops: each(0, 1))
+  printed = print_sample(sample, seed)
+  for i, frequency in printed.frequencies() {
+    expect printed.rows("Shape of mode {i + 1},").map(row => value(row[1]).abs()).max() == 1.0
+    angles = printed.real_angles(i + 1)
+
+    // This is the torque on each body as felt at the reference, and how far rounding could move it.
+    var torques = List.filled(sample.body_count, 0.0), slack = copy torques
+    for index, mass in sample.masses {
+      rate = (frequency * tau).powi(2) * mass.inertia * printed.speed(index)
+      torques[mass.body] += rate * angles[index]
+      slack[mass.body] += (rate * printed.speed(index)) * (angle_rounding + precision)
+    }
+
+    for shaft in sample.shafts {
+      for (near, far) in [(shaft.from, shaft.to), (shaft.to, shaft.from)] {
+        rate = shaft.stiffness * printed.speed(near)
+        torques[sample.masses[near].body] += rate * (angles[far] - angles[near])
+        slack[sample.masses[near].body] += rate * printed.speed(near) * 2.0 * angle_rounding
+      }
+    }
+
+    for body, torque in torques { expect torque.abs() <= slack[body] * (1.0 + precision) }
+  }
+}
+
+test "the printed twists, torques and shares are those of the real shafts" (seed: Int) {
+  sample = samples.sample(seed, decades: each(0.0, 1.0, 28.0), gear_loops: each(0, 1))
+  printed = print_sample(sample, seed)
+  for i, mode in printed.rows("Modes") {
+    title = "Shafts in mode {i + 1}\n"
+    angles = printed.real_angles(i + 1)
+    energy = math.sum_of(printed.rows(title), row => value(row[1]) * value(row[2]))
+    largest = printed.rows(title).map(row => value(row[3])).max()
+    expect printed.rows(title).size == sample.shafts.size
+    for index, shaft in sample.shafts {
+      row = printed.row(title, "s{index}")
+      (twist, torque, share) = (value(row[1]), value(row[2]), value(row[3]))
+      slack = 2.0 * angle_rounding * printed.speed(shaft.from).abs()
+      expect is_close(twist, (angles[shaft.from] - angles[shaft.to]).abs(), slack)
+      expect is_close(torque, twist * shaft.stiffness)
+      expect is_close(share, 100.0 * twist * torque / energy, slack: 0.05)
+
+      // The list of modes names the shaft that this table shows to strain most.
+      if mode.has("s{index}") and not mode.has("blend") {
+        expect share.is_near(largest else 0.0, 0.11)
+        expect mode.any(word => word.starts_with("(") and value(word[1..]) == largest)
+      }
+    }
+
+    expect mode[2].starts_with("s")
+  }
 }
