@@ -28,6 +28,17 @@ test "identical branches are all named, whichever blends the solver picks" {
   expect summary(text) == ["[0, 1, 2] 0.667 [1]", "[0, 1, 2] 0.667 [0]", "[0, 1, 2] 0.333 []"]
 }
 
+test "shares and frequencies tie if they agree to one part in a million" {
+  side_by_side = "mass a 1\nmass b 1\nshaft s a b 1\nshaft t a b"
+  expect strains_of("{side_by_side} 1.0000009")[0].shafts == [0, 1]
+  expect strains_of("{side_by_side} 1.0000011")[0].shafts == [1]
+
+  // The hub all but stands still, so each branch's frequency goes as the root of its stiffness.
+  branches = "mass a 1e20\nmass b 1\nmass c 1\nshaft s a b 1\nshaft t a c"
+  expect summary("{branches} 1.0000018") == ["[0, 1] 1.000 [1]", "[0, 1] 1.000 [0]"]
+  expect summary("{branches} 1.0000022") == ["[0] 1.000 []", "[1] 1.000 []"]
+}
+
 test "a shaft that gears hold at both ends isn't named" {
   text = "mass a 1\nmass b 1\nmass c 1\nmesh a 9 b 9 internal\nshaft held a b 1\nshaft s b c 1e9"
   expect summary(text) == ["[1] 1.000 []"]
@@ -36,7 +47,7 @@ test "a shaft that gears hold at both ends isn't named" {
 // Stiffening a shaft by a small fraction raises omega^2 by that fraction times the shaft's share of
 // the strain energy. This measures that, so it doesn't depend on the shapes.
 test "the named shaft is the one that the frequency depends on most" (seed: Int, reference: u8) {
-  sample = samples.sample(seed, decades: 2.0, gear_loops: each(0, 1))
+  sample = samples.sample(seed, decades: each(0.0, 2.0, 28.0), gear_loops: each(0, 1))
   name = "m{Int(reference) % sample.masses.size}"
   equivalent = referred.refer(parse.parse("{sample.text}speed {name} 0 1"))
   before = modes.solve(equivalent)
@@ -47,15 +58,25 @@ test "the named shaft is the one that the frequency depends on most" (seed: Int,
   })
 
   for i, found in most_strained(before, equivalent.springs) {
-    // Modes that nearly share a frequency trade energy too quickly to be measured this way.
-    if before.count(other => (other.frequency / before[i].frequency).is_near(1.0, 1e-4)) > 1 {
-      continue
-    }
+    near = modes_near(before, i, 1e-4)
 
-    shares =
-      after.map(changed => ((changed[i].frequency / before[i].frequency).powi(2) - 1.0) / 1e-9)
+    // Modes that nearly share a frequency trade energy too quickly to be measured this way. Those
+    // that share it exactly can be measured together.
+    if near.size > 1 and near != modes_near(before, i, 1e-14) { continue }
+
+    shares = after.map(changed => math.sum_of(near, mode => {
+      ((changed[mode].frequency / before[mode].frequency).powi(2) - 1.0) / 1e-9
+    }))
+
+    expect found.twins == near.filter(mode => mode != i)
     expect not found.shafts.is_empty()
     for shaft in found.shafts { expect shares[shaft].is_near(found.share, 1e-4) }
     expect shares.all(share => share <= found.share + 1e-4)
   }
+}
+
+fn modes_near(found: [Mode], index: Size, within: F64) -> List<Size> {
+  List<Size>
+    .filled_by(found.size, other => other)
+    .filter(other => (found[other].frequency / found[index].frequency).is_near(1.0, within))
 }
