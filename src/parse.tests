@@ -37,6 +37,9 @@ test "a wrong line is refused, with its number and the reason" {
     ("mesh a 0 b 2", "a gear has a whole number of teeth, 1 or more, not '0'"),
     ("mesh a 1 b 2.5", "a gear has a whole number of teeth, 1 or more, not '2.5'"),
     ("speed b 1 2", "the speed is already given"),
+    ("speed b 1", "expected 'speed MASS LOW HIGH'"),
+    ("margin 5 %", "expected 'margin PERCENT'"),
+    ("margin nan", "a margin is a number from 0 to below 100, not 'nan'"),
     ("pulses a", "expected 'pulses MASS PER_TURN...'"),
     ("pulses c 1", "there's no mass named 'c'"),
     ("pulses a 1 0", "a count of pulses is a number from 1e-30 to 1e30, not '0'"),
