@@ -51,7 +51,11 @@ fn split_statements(text: Str) -> List<Statement> {
   var statements = List<Statement>()
   for index, whole_line in text.lines() {
     line = index + 1
-    (code, _) = whole_line.cut('#')
+    (code, comment) = whole_line.cut('#')
+    if hides_a_line(comment else "") {
+      fail Refusal { line, reason: "this comment has a line break that isn't LF or CR LF" }
+    }
+
     words = code.words().map(word => Text(word))
     if words.any(word => word.char_list().any(letter => letter.is_unsafe_to_print())) {
       fail Refusal { line, reason: "there's a control character in this line" }
@@ -67,6 +71,14 @@ fn split_statements(text: Str) -> List<Statement> {
   }
 
   statements
+}
+
+// An editor may show what follows one of these breaks as a line of its own. If that were skipped
+// as part of the comment, a line of pulses could be lost without a word.
+fn hides_a_line(comment: Str) -> Bool {
+  ["\r", "\u{85}", "\u{2028}", "\u{2029}"].any(line_break => {
+    comment.cut_text(line_break) is (_, some(rest)) and not rest.is_blank()
+  })
 }
 
 fn Draft.add_mass(edit self, statement: Statement) {

@@ -49,6 +49,13 @@ test "a wrong line is refused, with its number and the reason" {
   expect refusal_of(two_masses + line) == "line 4: {reason}"
 }
 
+test "a comment can't swallow what an editor shows as the next line" {
+  line_break = each("\r", "\u{85}", "\u{2028}", "\u{2029}")
+  expect refusal_of(two_masses + "pulses a 1 # firing{line_break}pulses b 5\n")
+    == "line 4: this comment has a line break that isn't LF or CR LF"
+  expect refusal_of(two_masses + "pulses a 1 # firing{line_break}\r\npulses b 5") == "accepted"
+}
+
 test "a number that no machine has is refused" {
   word = each("-1", "nan", "inf", "1e31", "1e-31", "1e-999", "1e999", "1,5")
   expect refusal_of(two_masses + "mass c {word}")
