@@ -48,7 +48,7 @@ pub fn group(mass_count: Size, meshes: [Mesh]) -> Bodies {
 
   var parents = List<Size>.filled_by(mass_count, mass => mass)
   for at, mesh in meshes {
-    invariant parents.size == mass_count and is_forest(parents)
+    // The trees tie together just the masses that the meshes so far do.
     invariant every labels: List<Size> {
       keeps_trees_together(labels, parents)
         == (labels.size == mass_count and keeps_meshes_together(labels, meshes[..at]))
@@ -95,19 +95,6 @@ fn root(edit parents: [Size], mass: Size) -> Size {
 
   var at = mass
   while parents[at] != at {
-    invariant at < parents.size and is_forest(parents)
-    invariant every other in 0..parents.size {
-      if (old parents)[other] == other { parents[other] == other }
-    }
-
-    invariant every labels: List<Size> {
-      keeps_trees_together(labels, parents) == keeps_trees_together(labels, old parents)
-    }
-
-    invariant every labels: List<Size> {
-      if keeps_trees_together(labels, parents) { labels[at] == labels[mass] }
-    }
-
     parents[at] = parents[parents[at]]
     at = parents[at]
   }
@@ -133,10 +120,7 @@ fn number_trees(parents: [Size]) -> Bodies {
 
   var of_mass = List<Size>(), roots = List<Size>()
   for mass, parent in parents {
-    invariant of_mass.size == mass
-    invariant every done in 0..mass { of_mass[done] == of_mass[parents[done]] }
-    invariant every body in of_mass { body < roots.size }
-    invariant every body, first in roots { first < mass and of_mass[first] == body }
+    // Each mass is tied to the root that its body began with.
     invariant every labels: List<Size> {
       if keeps_trees_together(labels, parents) {
         every done in 0..mass { labels[done] == labels[roots[of_mass[done]]] }

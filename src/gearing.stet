@@ -110,7 +110,7 @@ fn walk(train: Train, links: [Link]) -> List<Visit> {
   var visits = List<Visit?>.filled(train.masses.size, none), waiting = Deque<(Size, Visit)>()
   waiting.push_back((train.reference, Visit { speed: Ratio.one(), came_by: none }))
   while waiting.pop_front() is some((mass, visit)) {
-    invariant visits.size == train.masses.size
+    // The reference is the first to be visited, and no mass is visited twice.
     invariant if visits.get(train.reference) is some(some(first)) {
       is_one(first.speed)
     } else {

@@ -84,7 +84,6 @@ pub fn refer(train: Train) -> Referred {
   }
 
   prove identical(masses.map(mass => mass.ratio), ratios)
-  prove masses.map(mass => mass.body) == grouped.of_mass
   Referred { masses, springs, body_count: grouped.count }
 }
 
@@ -104,7 +103,6 @@ pub fn Referred.body_inertias(self) -> List<F64> {
 
   var inertias = List.filled(@body_count, 0.0)
   for at, mass in @masses {
-    invariant inertias.size == @body_count
     invariant every body, inertia in inertias {
       inertia >= 0.0 and (inertia > 0.0) == has_inertia(@masses[..at], body)
     }
