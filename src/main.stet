@@ -31,8 +31,9 @@ fn main() -> u8 {
     any io.Reader.read_all(_, _) returned bytes { bytes == input }
   }
 
-  // A train that's refused exits with 1, and gets no part of a report.
+  // A train that's refused exits with 1, and gets no part of a report. No other run exits with 1.
   claim if analysis.analyze failed _ { result == 1 and io.printed() == "" }
+  claim result != 1 or analysis.analyze failed _
 
   options = cli.read<Options>("resonance") catch e { return cli.report(e) }
   input = io.reader_or_stdin(options.file.path()).read_all() catch e {
