@@ -27,4 +27,4 @@
 - A shaft whose two ends are tied together by gears is accepted, and never twists.
 - Some mass has to have inertia, and no shaft or mesh may join a mass to itself. Two masses, or two shafts, can't share a name.
 - Inertias other than 0, stiffnesses, pulse counts and the sizes of speed ratios run from 1e-30 to 1e30, and so do inertias and stiffnesses once they're referred. That keeps the arithmetic from overflowing.
-- A speed is a plain decimal with at most two places. Its count of hundredths, like a count of teeth, has to fit in a signed 64-bit integer.
+- A speed has at most two decimal places. Its count of hundredths, like a count of teeth, has to fit in a signed 64-bit integer.

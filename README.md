@@ -49,18 +49,29 @@ There's no limit on the number of masses, but the time grows as its cube: 300 ta
 
 ## What's proved, and what's tested
 
+The proofs begin with the train as it was read, and end with the results that are handed to the report. They take the solver's frequencies as given, and don't rule out a crash.
+
 Proved, for every run that gives a report:
-- Barred ranges are sorted, and no two overlap or touch. Together they bar exactly the speeds that the listed resonances bar, and those are all in the running range.
-- Scaling a gear ratio and comparing two are exact, and no ratio is 0.
-- There's one mode fewer than there are bodies with inertia, where gears in mesh count as one body. Grouping the gears into bodies, and that the mode left out is the free rotation, are only tested.
+- **No resonance is missed.** Every mode is set against every pulse rate. A running speed is barred just when it's within the margin of one of them, and each listed resonance bars just the speeds that its mode and pulses should. The margin's ends are worked out in floating point and rounded by the library, and that they're accurate and rounded outward is only tested.
+- Barred ranges are sorted, and no two overlap or touch. Together they bar exactly the speeds that the listed resonances bar, even between one hundredth of an rpm and the next, and those are all in the running range.
+- Two masses are one body just when a chain of meshes joins them, and there's one mode fewer than there are bodies with inertia. That the mode left out is the free rotation is only tested.
+- Scaling a gear ratio and comparing two are exact, no ratio is 0, and the reference's is 1.
+- Each inertia and stiffness is referred by the square of its speed ratio, and no inertia is rounded away to 0. Turning a ratio into a float is only tested.
+- The function that picks the modes for a barred range gives just those that bar some speed in it, in order and each once.
 
-Checked on every run, with a proof that the check is exact and misses no shaft or mesh:
-- The speed ratios agree with every shaft and every pair of gears, so a loop that conflicts is never accepted.
+Proved of the command:
+- It prints the report on those results, and nothing else. That the report's text says what the results do is only tested.
+- A train that's refused exits with 1, and gets no part of a report. Which files are refused is only tested, apart from the check on loops below.
 
-Only tested:
+Checked on every run:
+- The speed ratios agree with every shaft and every pair of gears, so a loop that conflicts is never accepted. It's proved that this check is exact, that it misses no shaft or mesh, and that the report is given the ratios that passed it.
+- Every frequency is finite and above 0. If one weren't, the program would crash and print no report.
+
+Only tested, mostly on random trains of up to nine masses, with loops of shafts and of gears:
 - A loop that agrees is accepted.
-- Frequencies are right to one part in 10¹², none is missed, and free rotation isn't among them. They're compared with an exact count on random trains, whose values span up to 56 powers of ten, and with textbook formulas.
+- Frequencies are right to one part in 10¹², none is missed, and free rotation isn't among them. They're compared with an exact count, on values that span up to 56 powers of ten, and with textbook formulas for up to 400 masses.
 - Shapes obey Newton's law in the real, geared train.
-- The shaft that's named has the largest share of the strain energy.
-- Every running speed within the margin of a resonance is barred, and none that's more than 0.01 rpm outside one.
-- Reading the file, and laying out the report.
+- The shaft that's named has the largest share of the strain energy, also where modes share a frequency.
+- Every running speed within the margin of a resonance is barred, and none that's more than 0.01 rpm outside one. This test starts from the speed and works out its pulses, so it doesn't share the proof's formula.
+- The printed report is read back and compared with the train: its ratios, referred values, frequencies, resonances, barred ranges and their modes, shapes, and real twists and torques.
+- Reading the file. Mistakes are tested on fixed examples, and damaged files only for not crashing.
