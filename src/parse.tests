@@ -56,6 +56,12 @@ test "a comment can't swallow what an editor shows as the next line" {
   expect refusal_of(two_masses + "pulses a 1 # firing{line_break}\r\npulses b 5") == "accepted"
 }
 
+test "a comment can't swallow the statement after a vertical tab or a form feed" {
+  line_break = each("\u{b}", "\u{c}")
+  expect refusal_of(two_masses + "pulses a 1 # firing{line_break}pulses b 5\n")
+    .starts_with("line 4: this comment has ")
+}
+
 test "a number that no machine has is refused" {
   word = each("-1", "nan", "inf", "1e31", "1e-31", "1e-999", "1e999", "1,5")
   expect refusal_of(two_masses + "mass c {word}")
