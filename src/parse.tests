@@ -1,3 +1,5 @@
+import unicode
+
 const two_masses = "mass a 1\nmass b 2\nspeed a 0 100\n"
 
 fn refusal_of(input: [u8]) -> Text {
@@ -60,6 +62,17 @@ test "a comment can't swallow the statement after a vertical tab or a form feed"
   line_break = each("\u{b}", "\u{c}")
   expect refusal_of(two_masses + "pulses a 1 # firing{line_break}pulses b 5\n")
     .starts_with("line 4: this comment has ")
+}
+
+// Text that stays on its line is all that a reader can be sure is part of the comment.
+test "a comment goes on past any text in any script, and past nothing else" {
+  for code in 0..=0xffff {
+    letter = Char.of(u32(code)) else continue
+    if letter == '\n' { continue }
+    is_text = letter == '\t' or not ["Cc", "Zl", "Zp"].has(unicode.category(letter).label)
+    verdict = refusal_of(two_masses + "# firing{letter}pulses b 5")
+    expect (code, verdict == "accepted") == (code, is_text)
+  }
 }
 
 test "a number that no machine has is refused" {
