@@ -19,7 +19,7 @@
 - A barred range includes both ends. They're rounded outward to 0.01 rpm, and cut off at the running range. For a very slow machine, refer the train to a faster shaft.
 - A resonance just outside the running range is listed if its margin reaches in. One that's only passed on the way up to the low speed isn't, so set the low speed to 0 to see those.
 - A file with no pulses still gets its modes, and the report says that no speeds were checked.
-- Lines end in LF or CR LF. A comment that goes on past a bare CR or a Unicode line break is refused, since it could hide a statement.
+- Lines end in LF or CR LF. A comment that goes on past any other line break, or any control character but a tab, is refused, since it could hide a statement.
 - A pulse count that's given twice for one mass counts once.
 - Shafts whose shares of the strain energy agree to one part in a million are all named.
 - Modes whose frequencies agree that closely can blend, so each shaft is judged by the blend that's worst for it. `--shapes` shows one possible set of shapes for them.

@@ -1,4 +1,5 @@
 // Reads a train from its file, which has one statement on each line, in any order.
+import unicode
 import ./train {
   Margin, Mass, Mesh, Pulses, Quantity, Refusal, Rpm, Shaft, SpeedRange, Teeth, Train,
 }
@@ -53,7 +54,10 @@ fn split_statements(text: Str) -> List<Statement> {
     line = index + 1
     (code, comment) = whole_line.cut('#')
     if hides_a_line(comment else "") {
-      fail Refusal { line, reason: "this comment has a line break that isn't LF or CR LF" }
+      fail Refusal {
+        line,
+        reason: "this comment has a control character, or a line break that isn't LF or CR LF",
+      }
     }
 
     words = code.words().map(word => Text(word))
@@ -73,12 +77,15 @@ fn split_statements(text: Str) -> List<Statement> {
   statements
 }
 
-// An editor may show what follows one of these breaks as a line of its own. If that were skipped
-// as part of the comment, a line of pulses could be lost without a word.
+// An editor or a terminal may show what follows one of these as a line of its own. If that were
+// skipped as part of the comment, a line of pulses could be lost without a word.
 fn hides_a_line(comment: Str) -> Bool {
-  ["\r", "\u{85}", "\u{2028}", "\u{2029}"].any(line_break => {
-    comment.cut_text(line_break) is (_, some(rest)) and not rest.is_blank()
-  })
+  letters = comment.trim_end().char_list()
+  letters.find_where(may_break_line) is some(at) and at + 1 < letters.size
+}
+
+fn may_break_line(letter: Char) -> Bool {
+  letter != '\t' and unicode.category(letter) is :control | :line_separator | :paragraph_separator
 }
 
 fn Draft.add_mass(edit self, statement: Statement) {

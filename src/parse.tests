@@ -1,5 +1,3 @@
-import unicode
-
 const two_masses = "mass a 1\nmass b 2\nspeed a 0 100\n"
 
 fn refusal_of(input: [u8]) -> Text {
@@ -52,16 +50,10 @@ test "a wrong line is refused, with its number and the reason" {
 }
 
 test "a comment can't swallow what an editor shows as the next line" {
-  line_break = each("\r", "\u{85}", "\u{2028}", "\u{2029}")
+  line_break = each("\r", "\u{b}", "\u{c}", "\u{85}", "\u{2028}", "\u{2029}")
   expect refusal_of(two_masses + "pulses a 1 # firing{line_break}pulses b 5\n")
-    == "line 4: this comment has a line break that isn't LF or CR LF"
+    == "line 4: this comment has a control character, or a line break that isn't LF or CR LF"
   expect refusal_of(two_masses + "pulses a 1 # firing{line_break}\r\npulses b 5") == "accepted"
-}
-
-test "a comment can't swallow the statement after a vertical tab or a form feed" {
-  line_break = each("\u{b}", "\u{c}")
-  expect refusal_of(two_masses + "pulses a 1 # firing{line_break}pulses b 5\n")
-    .starts_with("line 4: this comment has ")
 }
 
 // Text that stays on its line is all that a reader can be sure is part of the comment.
