@@ -39,6 +39,13 @@ test "shares and frequencies tie if they agree to one part in a million" {
   expect summary("{branches} 1.0000022") == ["[0] 1.000 []", "[1] 1.000 []"]
 }
 
+test "two modes that agree blend, even if a third agrees with only one of them" {
+  // The frequencies are 0.95 and then 0.1 parts in a million apart.
+  masses = "mass a 1e20\nmass b 1\nmass c 1\nmass d 1\n"
+  expect summary(masses + "shaft s a b 1\nshaft t a c 1.0000019\nshaft u a d 1.0000021")
+    == ["[0, 1] 1.000 [1]", "[0, 1, 2] 1.000 [0, 2]", "[1, 2] 1.000 [1]"]
+}
+
 test "a shaft that gears hold at both ends isn't named" {
   text = "mass a 1\nmass b 1\nmass c 1\nmesh a 9 b 9 internal\nshaft held a b 1\nshaft s b c 1e9"
   expect summary(text) == ["[1] 1.000 []"]
