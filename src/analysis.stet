@@ -42,7 +42,7 @@ pub fn analyze(input: [u8]) -> Analysis {
 
   claim if succeeds { referred.is_equivalent(result.referred, result.train) }
   claim if succeeds { result.modes.size == result.referred.heavy_body_count() - 1 }
-  claim if succeeds { result.strains.size == result.modes.size }
+  claim if succeeds { strain.names_all_twins(result.strains, result.modes) }
 
   claim if succeeds {
     resonance.misses_none(result.resonances, result.train, result.referred, result.modes)

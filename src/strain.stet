@@ -11,6 +11,20 @@ const tolerance = 1e-6
 // are the other modes with the same frequency.
 pub data Strain { shafts: List<Size>, share: F64, twins: List<Size> }
 
+// Each mode's twins are just the other modes whose frequencies agree with its own to one part in a
+// million.
+pub spec fn names_all_twins(strains: [Strain], modes: [Mode]) -> Bool {
+  strains.size == modes.size and every index, strain in strains {
+    every other: Size {
+      strain.twins.has(other)
+        == (other != index and other < modes.size and {
+          (own, its) = (modes[index].frequency, modes[other].frequency)
+          own.is_near(its, 1e-6 * max(own, its))
+        })
+    }
+  }
+}
+
 // Returns each shaft's share of the mode's strain energy.
 pub fn energy_shares(mode: Mode, springs: [Spring]) -> List<F64> {
   energies = List.filled_by(springs.size, i => springs[i].stiffness * mode.twists[i].powi(2))
@@ -24,7 +38,7 @@ pub fn energy_shares(mode: Mode, springs: [Spring]) -> List<F64> {
 // and the solver's choice among those means nothing. So each shaft is judged by the blend that's
 // worst for it. Its share in that blend is the sum of its shares in the solver's modes.
 pub fn most_strained(modes: [Mode], springs: [Spring]) -> List<Strain> {
-  claim result.size == modes.size
+  claim names_all_twins(result, modes)
 
   var strains = List<Strain>()
   for group in same_frequency_groups(modes) {
