@@ -11,17 +11,18 @@ const tolerance = 1e-6
 // are the other modes with the same frequency.
 pub data Strain { shafts: List<Size>, share: F64, twins: List<Size> }
 
-// Each mode's twins are just the other modes whose frequencies agree with its own to one part in a
-// million.
+// They're different modes, and their frequencies agree to one part in a million.
+spec fn are_twins(modes: [Mode], a: Size, b: Size) -> Bool {
+  modes.get(a) is some(first)
+    and modes.get(b) is some(second)
+    and a != b
+    and first.frequency.is_near(second.frequency, 1e-6 * max(first.frequency, second.frequency))
+}
+
+// There's a Strain for each mode, which lists all of that mode's twins and no other modes.
 pub spec fn names_all_twins(strains: [Strain], modes: [Mode]) -> Bool {
   strains.size == modes.size and every index, strain in strains {
-    every other: Size {
-      strain.twins.has(other)
-        == (other != index and other < modes.size and {
-          (own, its) = (modes[index].frequency, modes[other].frequency)
-          own.is_near(its, 1e-6 * max(own, its))
-        })
-    }
+    every other: Size { strain.twins.has(other) == are_twins(modes, index, other) }
   }
 }
 
@@ -32,7 +33,7 @@ pub fn energy_shares(mode: Mode, springs: [Spring]) -> List<F64> {
   energies.map(energy => energy / total)
 }
 
-// Returns a Strain for each mode. The modes have to be in order of frequency.
+// Returns a Strain for each mode.
 //
 // Where modes have the same frequency, as identical branches give, any blend of them is a mode too,
 // and the solver's choice among those means nothing. So each shaft is judged by the blend that's
@@ -40,38 +41,30 @@ pub fn energy_shares(mode: Mode, springs: [Spring]) -> List<F64> {
 pub fn most_strained(modes: [Mode], springs: [Spring]) -> List<Strain> {
   claim names_all_twins(result, modes)
 
-  var strains = List<Strain>()
-  for group in same_frequency_groups(modes) {
-    var worst = List.filled(springs.size, 0.0)
-    for index in group {
-      for shaft, share in energy_shares(modes[index], springs) { worst[shaft] += share }
+  shares = modes.map(mode => energy_shares(mode, springs))
+  List.filled_by(modes.size, index => {
+    twins = twins_of(index, modes)
+    var worst = copy shares[index]
+    for twin in twins {
+      for shaft, share in shares[twin] { worst[shaft] += share }
     }
 
     share = worst.max() else panic("a mode twists some shaft")
     shafts = List<Size>
       .filled_by(springs.size, shaft => shaft)
       .filter(shaft => is_equal(worst[shaft], share))
-    for index in group {
-      strains.push(Strain { shafts, share, twins: group.filter(other => other != index) })
-    }
-  }
-
-  strains
+    Strain { shafts, share, twins }
+  })
 }
 
-fn same_frequency_groups(modes: [Mode]) -> List<List<Size>> {
-  claim result.sum(group => group.size) == modes.size
+// Each mode has its own twins, since two that agree with it needn't agree with each other.
+fn twins_of(index: Size, modes: [Mode]) -> List<Size> {
+  require index < modes.size
+  claim every other: Size { result.has(other) == are_twins(modes, index, other) }
 
-  var groups = List<List<Size>>()
-  for index, mode in modes {
-    if edit groups.last() is some(group) and is_equal(modes[group[0]].frequency, mode.frequency) {
-      group.push(index)
-    } else {
-      groups.push([index])
-    }
-  }
-
-  groups
+  List<Size>
+    .filled_by(modes.size, other => other)
+    .filter(other => other != index and is_equal(modes[index].frequency, modes[other].frequency))
 }
 
 fn is_equal(a: F64, b: F64) -> Bool { a.is_near(b, tolerance * max(a, b)) }
