@@ -85,6 +85,12 @@ test "a shaft that's all but rigid still carries the right torque" {
   expect (slow.twists[1] * 1e25).is_near(1.0, 1e-12)
 }
 
+test "light branches swing as far as a heavy one that's tuned like them" {
+  masses = "mass a 2e20\nmass b 1e-20\nmass c 1e20\nmass d 1e-20\n"
+  fastest = modes_of(masses + "shaft s a b 1e-20\nshaft t a c 1e20\nshaft u a d 1e-20")[2]
+  for i, angle in [-0.5, 1.0, 1.0, 1.0] { expect fastest.angles[i].is_near(angle, 1e-12) }
+}
+
 test "each shape obeys Newton's law in the real train, and no two are alike" (seed: Int) {
   sample = samples.sample(seed, decades: each(0.0, 1.0, 6.0, 28.0), gear_loops: each(0, 1, 3))
   modes = modes_of(sample.text, "m0")
