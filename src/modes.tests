@@ -121,6 +121,27 @@ test "each shape obeys Newton's law in the real train, and no two are alike" (se
   }
 }
 
+// The largest angle is 1, so `reach` is the most torque that a mass's own inertia and shafts could
+// put on it. Modes that agree to one part in a million may blend, which leaves an error that size.
+test "every mass obeys Newton's law, however light it is beside the rest" (seed: Int) {
+  decades = each(3.0, 15.0, 29.0)
+  for variant in 0..20 {
+    sample = samples.tuned_sample(seed +% variant, decades)
+    for mode in modes_of(sample.text, "m0") {
+      var reach = sample.masses.map(mass => (mode.frequency * tau).powi(2) * mass.inertia)
+      var torques = List.filled_by(reach.size, mass => reach[mass] * mode.angles[mass])
+      for shaft in sample.shafts {
+        for (near, far) in [(shaft.from, shaft.to), (shaft.to, shaft.from)] {
+          torques[near] += shaft.stiffness * (mode.angles[far] - mode.angles[near])
+          reach[near] += shaft.stiffness
+        }
+      }
+
+      for mass, torque in torques { expect torque.abs() <= 1e-5 * reach[mass] }
+    }
+  }
+}
+
 fn overlap(sample: Sample, a: Mode, b: Mode) -> F64 {
   math.sum_of(sample.masses, mass => {
     mass.inertia * F64(mass.turns.pow(2)) * a.angles[mass.body] * b.angles[mass.body]

@@ -49,6 +49,24 @@ pub fn sample(seed: Int, decades: F64, gear_loops: Size) -> Sample {
   made
 }
 
+// The train's parts come in three sizes, within `decades` powers of ten of 1. A shaft is mostly as
+// stiff as its mass is heavy, so parts of very different sizes share frequencies.
+pub fn tuned_sample(seed: Int, decades: F64) -> Sample {
+  var rng = random.new(seed)
+  sizes = List.filled_by(3, _ => amount(edit rng, decades))
+  var made = Sample { masses: [], shafts: [], body_count: 1, text: "" }
+  made.add_mass(Mass { inertia: sizes[0] * F64(rng.between(1, 3)), turns: 1, body: 0 })
+  for index in 1..=rng.between(3, 8) {
+    inertia = sizes[rng.below(3)]
+    stiffness = if rng.chance(0.8) { inertia } else { sizes[rng.below(3)] }
+    made.add_mass(Mass { inertia, turns: 1, body: index })
+    made.add_shaft(Shaft { from: rng.below(min(index, 3)), to: index, stiffness })
+    made.body_count += 1
+  }
+
+  made
+}
+
 fn amount(edit rng: random.Rng, decades: F64) -> F64 {
   F64(10).pow(decades * (2.0 * rng.float() - 1.0))
 }
