@@ -78,3 +78,58 @@ fn rotate(edit xs: [F64], edit ys: [F64], cosine: F64, sine: F64) {
     ys[i] = sine * x + cosine * ys[i]
   }
 }
+
+// What's left of a sum is put down to rounding if it's less than this part of its terms.
+const rounding = 1e-12
+
+// Values that are this close for their size share their vectors, so neither corrects the other.
+const min_gap = 1e-6
+
+// Each step gains about 16 digits, and the parts of a vector can be 60 powers of ten apart.
+const max_corrections = 4
+
+// Corrects the tiniest parts of the vectors. Where two values are equal, the rotations blend their
+// columns, and that can bury a tiny part of a third vector under the rounding of a large one.
+pub fn refine(columns: [List<F64>], singulars: [Singular]) -> List<Singular> {
+  claim result.size == singulars.size
+
+  magnitudes = columns.map(column => column.map(entry => entry.abs()))
+  singulars.map(singular => {
+    var refined = copy singular
+    for _ in 0..max_corrections {
+      errors = residual(columns, magnitudes, refined)
+      if errors.all(error => error == 0.0) { break }
+      for other in singulars {
+        if other.value.is_near(singular.value, min_gap * singular.value) { continue }
+        excess = math.dot(other.vector, errors) / (other.value.powi(2) - singular.value.powi(2))
+        add_scaled(edit refined.vector, other.vector, -excess)
+      }
+    }
+
+    refined
+  })
+}
+
+// Returns how far each part of the vector is from meeting its own equation, or 0 if rounding could
+// explain that. Correcting a large part for mere rounding would bury the tiny ones again.
+fn residual(columns: [List<F64>], magnitudes: [List<F64>], singular: Singular) -> List<F64> {
+  stretched = times_gram(columns, singular.vector)
+  terms = times_gram(magnitudes, singular.vector.map(part => part.abs()))
+  List.filled_by(columns.size, i => {
+    error = stretched[i] - singular.value.powi(2) * singular.vector[i]
+    if error.abs() > rounding * terms[i] { error } else { 0.0 }
+  })
+}
+
+// Multiplies a vector by the matrix, and then by its transpose.
+fn times_gram(columns: [List<F64>], vector: [F64]) -> List<F64> {
+  var image = List.filled(columns[0].size, 0.0)
+  for i, column in columns { add_scaled(edit image, column, vector[i]) }
+  columns.map(column => math.dot(column, image))
+}
+
+fn add_scaled(edit xs: [F64], ys: [F64], factor: F64) {
+  require xs.size == ys.size
+
+  for i in 0..xs.size { xs[i] += factor * ys[i] }
+}

@@ -33,7 +33,7 @@ pub fn solve(referred: Referred) -> List<Mode> {
   light_count = inertias.count(inertia => inertia == 0.0)
   heavy = removals[light_count..]
   columns = heavy.map(removal => factor_column(removal, inertias))
-  jacobi.singular_values(columns).map(singular => {
+  jacobi.refine(columns, jacobi.singular_values(columns)).map(singular => {
     // A body with no inertia is always where its shafts balance.
     var offsets = List.filled(light_count, 0.0)
     for i, removal in heavy { offsets.push(singular.vector[i] / removal.stiffness.sqrt()) }

@@ -122,12 +122,14 @@ test "each shape obeys Newton's law in the real train, and no two are alike" (se
 }
 
 // The largest angle is 1, so `reach` is the most torque that a mass's own inertia and shafts could
-// put on it. Modes that agree to one part in a million may blend, which leaves an error that size.
+// put on it. A blend of modes that share a frequency only balances at the scale of the whole train,
+// since a light mass's huge swings in those modes can cancel in it.
 test "every mass obeys Newton's law, however light it is beside the rest" (seed: Int) {
   decades = each(3.0, 15.0, 29.0)
   for variant in 0..20 {
     sample = samples.tuned_sample(seed +% variant, decades)
-    for mode in modes_of(sample.text, "m0") {
+    modes = modes_of(sample.text, "m0")
+    for mode in modes {
       var reach = sample.masses.map(mass => (mode.frequency * tau).powi(2) * mass.inertia)
       var torques = List.filled_by(reach.size, mass => reach[mass] * mode.angles[mass])
       for shaft in sample.shafts {
@@ -137,7 +139,10 @@ test "every mass obeys Newton's law, however light it is beside the rest" (seed:
         }
       }
 
-      for mass, torque in torques { expect torque.abs() <= 1e-5 * reach[mass] }
+      is_blend = modes.count(other => (other.frequency / mode.frequency).is_near(1.0, 1e-6)) > 1
+      for mass, torque in torques {
+        expect torque.abs() <= 1e-9 * if is_blend { math.sum(reach) } else { reach[mass] }
+      }
     }
   }
 }
