@@ -26,7 +26,7 @@ The report for [the example](examples/pumpset.txt) begins with the referred mass
       1023.47  to  1250.92  mode 2
       1316.80  to  1609.43  mode 3
 
-`--shapes` adds each mode's shape, with each shaft's twist and torque. A shape is scaled so that its largest referred angle is 1 rad. How far the train really swings depends on damping and on the strength of the pulses, which aren't modeled.
+`--shapes` adds each mode's shape, with each shaft's twist and torque. A shape is scaled so that its largest referred angle is 1 rad. How far the train really swings depends on damping and on the strength of the pulses, which aren't modeled. Where modes are only a few parts in a million apart, the last digits of their twists and torques may be rounding.
 
 Give `-` to read standard input. The exit code is 0 for a report, 1 if the train is refused, 2 for a wrong command line or a file that can't be read, and 3 if the report can't be written.
 
@@ -58,6 +58,7 @@ Proved, for every run that gives a report:
 - Scaling a gear ratio and comparing two are exact, no ratio is 0, and the reference's is 1.
 - Each inertia and stiffness is referred by the square of its speed ratio, and no inertia is rounded away to 0. Turning a ratio into a float is only tested.
 - The function that picks the modes for a barred range gives just those that bar some speed in it, in order and each once.
+- A mode is said to blend with just those others whose frequencies agree with its own to one part in a million.
 
 Proved of the command:
 - It prints the report on those results, and nothing else. That the report's text says what the results do is only tested.
@@ -70,8 +71,8 @@ Checked on every run:
 Only tested, mostly on random trains of up to nine masses, with loops of shafts and of gears:
 - A loop that agrees is accepted.
 - Frequencies are right to one part in 10¹², none is missed, and free rotation isn't among them. They're compared with an exact count, on values that span up to 56 powers of ten, and with textbook formulas for up to 400 masses.
-- Shapes obey Newton's law in the real, geared train.
+- Shapes obey Newton's law in the real, geared train. On trains without gears or loops, that's also tested for each mass at its own scale, however light it is, apart from modes that blend.
 - The shaft that's named has the largest share of the strain energy, also where modes share a frequency.
 - Every running speed within the margin of a resonance is barred, and none that's more than 0.01 rpm outside one. This test starts from the speed and works out its pulses, so it doesn't share the proof's formula.
 - The printed report is read back and compared with the train: its ratios, referred values, frequencies, resonances, barred ranges and their modes, shapes, and real twists and torques.
-- Reading the file. Mistakes are tested on fixed examples, and damaged files only for not crashing.
+- Reading the file. Mistakes are tested on fixed examples, and damaged files only for not crashing. A file that's cut short is taken as whole if what's left makes a train.
