@@ -1,13 +1,7 @@
 # Notes
 
 ## Open questions about the spec
-- **What does "strains most" measure?** The spec gives shafts a stiffness but no diameter or length, so shear strain can't be worked out. The program names the shaft with the largest share of the mode's strain energy, which is the same whichever shaft the train is referred to. That needn't be the shaft that breaks first, and it depends on how a shaft is entered: one with 60% of the energy, entered as two halves, loses to one with 40%. Ranking by stress would need each shaft's diameter.
-- **How wide is a barred range?** The spec doesn't say. It's 10% to each side of the resonant speed, unless the file sets another margin.
-- **Is a weak resonance barred?** Yes. The spec gives no pulse strengths and no damping, so every pulse rate is set against every mode, even if its machine hardly moves in that mode.
-- **Does direction count in a loop of gears?** Yes. Three external gears in a ring jam whatever their teeth, so they're refused as conflicting. Bevel gears, belts and chains have no word of their own, so in a loop the designer has to mark with `internal` those that keep the direction.
-- **Should resonances on the way up to the running range be shown?** They aren't. A pump that runs at 1450 to 1500 rpm gets "No barred speeds", though it passes through a resonance at 955 rpm on every start. The report could list those apart from the barred speeds.
-- **Should a file with no pulses be refused?** It isn't. It gets its modes and exits with 0, and only the report's last line says that no speeds were checked, which a script would miss.
-- **Should a file have to mark its end?** It doesn't. The example without its last line is still a train, and its report leaves 1316.80 to 1609.43 rpm clear with no warning. A required last line would catch a file that's cut short.
+None.
 
 ## Rules that must always hold
 1. Gear ratios are exact. A loop of gears that conflicts, however slightly, is refused, and one that agrees is accepted.
@@ -17,10 +11,15 @@
 5. Barred ranges come out sorted, with overlapping ones merged, and merging bars no speed that was clear.
 6. The shaft that's named for a mode is the one that strains most in it.
 7. A file with a mistake in it is refused, with the reason, and never gives part of a report.
+8. Every resonance that the train meets between rest and the top of its running range is shown, as passed on the way up, under Resonances, or both.
+9. The table of passed resonances has only real ones below the running range, each once, and never the free rotation.
+10. Being passed bars nothing.
 
 ## Other rules
 - A barred range includes both ends. They're rounded outward to 0.01 rpm, and cut off at the running range. For a very slow machine, refer the train to a faster shaft.
-- A resonance just outside the running range is listed if its margin reaches in. To see those that are passed on the way up, set the low speed to 0.
+- A resonance just outside the running range is listed under Resonances if its margin reaches in.
+- A resonance is passed if its own speed, before any rounding, is below the low speed. So one at 954.9297 rpm is passed on the way up to 954.93, though the two print alike.
+- Both tables of resonances come slowest first. Ties go by mode, and then by the order of the pulses in the file.
 - Lines end in LF or CR LF. A comment that goes on past any other line break, or any control character but a tab, is refused, since it could hide a statement.
 - A pulse count that's given twice for one mass counts once.
 - Shafts whose shares of the strain energy agree to one part in a million are all named.
