@@ -26,9 +26,13 @@ The report for [the example](examples/pumpset.txt) begins with the referred mass
       1023.47  to  1250.92  mode 2
       1316.80  to  1609.43  mode 3
 
+"Strains most" names the shaft with the largest share of the mode's strain energy, among the shafts as they're entered. It isn't stress, so that needn't be the shaft that breaks first. A shaft that's entered in pieces is judged piece by piece: one with 60% of the energy, entered as two halves, loses to one with 40%.
+
+The strength of a pulse isn't known, so every pulse bars its speeds, however little its machine moves in the mode.
+
 `--shapes` adds each mode's shape, with each shaft's twist and torque. A shape is scaled so that its largest referred angle is 1 rad. How far the train really swings depends on damping and on the strength of the pulses, which aren't modeled. Where modes are only a few parts in a million apart, the last digits of their twists and torques may be rounding.
 
-Give `-` to read standard input. The exit code is 0 for a report, 1 if the train is refused, 2 for a wrong command line or a file that can't be read, and 3 if the report can't be written.
+Give `-` to read standard input. The exit code is 0 for a report, 1 if the train is refused, 2 for a wrong command line or a file that can't be read, and 3 if the report can't be written. **Exit code 0 means that there's a report, and never that the speeds are safe.**
 
 ## The file
 
@@ -41,9 +45,13 @@ Write one statement on each line, in any order. A name is one word, and `#` begi
 | `mesh MASS TEETH MASS TEETH` | Two gears in mesh, which turn opposite ways. End the line with `internal` if they turn the same way, as a ring gear and its pinion do. |
 | `pulses MASS PER_TURN...` | How many pulses a machine makes in one of its own turns, such as `2` or `0.5`. List each harmonic that matters. |
 | `speed MASS LOW HIGH` | The mass that everything is referred to, and its running range in rpm. This line is required. |
-| `margin PERCENT` | How far to keep from a resonant speed, on each side. The default is 10. |
+| `margin PERCENT` | How far to keep from a resonant speed, on each side. It's 10% unless the file sets another. |
 
-Enter each part's own values, not referred ones. The train has to be in one piece. It may have loops, if their ratios agree in size and direction.
+Enter each part's own values, not referred ones. The train has to be in one piece. It may have loops, if their ratios agree in size and direction. Since direction counts, mark a belt, a chain or a pair of bevel gears as `internal` if it keeps the direction.
+
+A file with no pulses is accepted, so that you can see the modes first. Its report ends by saying that no speeds were checked.
+
+A file needn't mark its end. One that's cut short is taken as whole if what's left makes a train, and any pulses that it lost bar nothing.
 
 There's no limit on the number of masses, but the time grows as its cube: 300 take half a second, and 1,000 about 25 seconds.
 
@@ -75,4 +83,4 @@ Only tested, mostly on random trains of up to nine masses, with loops of shafts 
 - The shaft that's named has the largest share of the strain energy, also where modes share a frequency.
 - Every running speed within the margin of a resonance is barred, and none that's more than 0.01 rpm outside one. This test starts from the speed and works out its pulses, so it doesn't share the proof's formula.
 - The printed report is read back and compared with the train: its ratios, referred values, frequencies, resonances, barred ranges and their modes, shapes, and real twists and torques.
-- Reading the file. Mistakes are tested on fixed examples, and damaged files only for not crashing. A file that's cut short is taken as whole if what's left makes a train.
+- Reading the file. Mistakes are tested on fixed examples, and damaged files only for not crashing.
