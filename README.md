@@ -14,6 +14,13 @@ The report for [the example](examples/pumpset.txt) begins with the referred mass
          2  37.9065  coupling (73.6% of the strain energy)
          3  201.013  pump_shaft (79.5% of the strain energy)
 
+    Passed on the way up to 600.00 rpm, by the speed of engine
+         rpm  mode  pulses from  per turn
+      146.59     1  pump                5
+      275.91     2  pump                5
+      302.10     1  engine              4
+      568.60     2  engine              4
+
     Resonances, by the speed of engine
           rpm  mode  pulses from  per turn  bars
        568.60     2  engine              4  600.00 to 625.46
@@ -25,6 +32,8 @@ The report for [the example](examples/pumpset.txt) begins with the referred mass
        600.00  to   664.62  modes 1, 2
       1023.47  to  1250.92  mode 2
       1316.80  to  1609.43  mode 3
+
+"Passed on the way up" lists every resonance below the running range. The train goes through these on each start and stop, so don't let it linger there. Being passed bars nothing, but one whose margin reaches into the running range is under "Resonances" too, with the speeds that it bars. A table with no rows is left out.
 
 "Strains most" names the shaft with the largest share of the mode's strain energy, among the shafts as they're entered. It isn't stress, so that needn't be the shaft that breaks first. A shaft that's entered in pieces is judged piece by piece: one with 60% of the energy, entered as two halves, loses to one with 40%.
 

@@ -3,7 +3,7 @@ import ./barred
 import ./modes { Mode }
 import ./parse
 import ./referred { Referred }
-import ./resonance { Resonance }
+import ./resonance { Passed, Resonance }
 import ./strain { Strain }
 import ./train { Rpm, SpeedRange, Train }
 
@@ -13,6 +13,7 @@ pub data Analysis {
   referred: Referred,
   modes: List<Mode>,
   strains: List<Strain>,
+  passed: List<Passed>,
   resonances: List<Resonance>,
   barred: List<SpeedRange>,
 }
@@ -74,6 +75,7 @@ pub fn analyze(input: [u8]) -> Analysis {
     referred: equivalent,
     modes: found,
     strains: strain.most_strained(found, equivalent.springs),
+    passed: resonance.find_passed(entered, equivalent, found),
     barred: barred.merge(resonances.map(each => each.band)),
     resonances,
   }

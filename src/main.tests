@@ -73,6 +73,13 @@ test "the example's whole report" with scenarios {
          2  37.9065  coupling (73.6% of the strain energy)
          3  201.013  pump_shaft (79.5% of the strain energy)
 
+    Passed on the way up to 600.00 rpm, by the speed of engine
+         rpm  mode  pulses from  per turn
+      146.59     1  pump                5
+      275.91     2  pump                5
+      302.10     1  engine              4
+      568.60     2  engine              4
+
     Resonances, by the speed of engine
           rpm  mode  pulses from  per turn  bars
        568.60     2  engine              4  600.00 to 625.46
@@ -147,4 +154,144 @@ test "--shapes gives referred angles, and each real shaft's twist and torque" wi
     expect run_command("--shapes -", input: input).stdout.contains(expected)
     expect not run_command("-", input: input).stdout.contains("Shape")
   })
+}
+
+// Its one resonance is at 954.9297 rpm.
+fn pump_running(speeds: Str) -> Text {
+  "speed motor {speeds}\nmass motor 2\nmass pump 2\nshaft coupling motor pump 10000\npulses pump 1"
+}
+
+fn expect_report_ending(args: Str, input: Str, ending: Str) {
+  outcome = run_command(args, input: input)
+  expect outcome.exit_code == 0 and outcome.stderr == ""
+  expect outcome.stdout.ends_with("\n\n{ending}\n")
+}
+
+test "a resonance that's passed on the way up is shown, and bars nothing" with scenarios {
+  expected = """
+    Masses, referred to motor
+      mass   speed ratio  inertia (kg m^2)
+      motor            1                 2
+      pump             1                 2
+
+    Shafts, referred to motor
+      shaft     stiffness (N m/rad)
+      coupling                10000
+
+    Modes
+      mode       Hz  strains most
+         1  15.9155  coupling (100.0% of the strain energy)
+
+    Passed on the way up to 1450.00 rpm, by the speed of motor
+         rpm  mode  pulses from  per turn
+      954.93     1  pump                1
+
+    No barred speeds of motor from 1450.00 to 1500.00 rpm, with a margin of 10%.
+    """
+  with_tool(() => {
+    expect run_command("-", input: pump_running("1450 1500"))
+      == CommandResult { stdout: "{expected}\n" }
+  })
+}
+
+test "nothing is passed if the running range begins at rest" with scenarios {
+  expected = """
+    Modes
+      mode       Hz  strains most
+         1  15.9155  coupling (100.0% of the strain energy)
+
+    Resonances, by the speed of motor
+         rpm  mode  pulses from  per turn  bars
+      954.93     1  pump                1  859.43 to 1050.43
+
+    Barred speeds of motor from 0.00 to 1500.00 rpm, with a margin of 10%
+      859.43  to  1050.43  mode 1
+    """
+  with_tool(() => expect_report_ending("-", pump_running("0 1500"), expected))
+}
+
+test "a resonance that's below the low speed only before rounding is in both tables"
+    with scenarios {
+  expected = """
+    Modes
+      mode       Hz  strains most
+         1  15.9155  coupling (100.0% of the strain energy)
+
+    Passed on the way up to 954.93 rpm, by the speed of motor
+         rpm  mode  pulses from  per turn
+      954.93     1  pump                1
+
+    Resonances, by the speed of motor
+         rpm  mode  pulses from  per turn  bars
+      954.93     1  pump                1  954.93 to 1050.43
+
+    Barred speeds of motor from 954.93 to 1500.00 rpm, with a margin of 10%
+      954.93  to  1050.43  mode 1
+    """
+  with_tool(() => expect_report_ending("-", pump_running("954.93 1500"), expected))
+}
+
+test "a resonance that's just above the low speed isn't passed" with scenarios {
+  expected = """
+    Modes
+      mode       Hz  strains most
+         1  15.9155  coupling (100.0% of the strain energy)
+
+    Resonances, by the speed of motor
+         rpm  mode  pulses from  per turn  bars
+      954.93     1  pump                1  954.92 to 1050.43
+
+    Barred speeds of motor from 954.92 to 1500.00 rpm, with a margin of 10%
+      954.92  to  1050.43  mode 1
+    """
+  with_tool(() => expect_report_ending("-", pump_running("954.92 1500"), expected))
+}
+
+test "passed resonances go by the reference's speed, and ties by the file's order" with scenarios {
+  input = "speed pump 2400 3000\nmass engine 2\nmass wheel 0\nmass pinion 0\nmass pump 0.5\n"
+    + "shaft coupling engine wheel 15000\nshaft pump_shaft pinion pump 7500\n"
+    + "mesh wheel 60 pinion 30\npulses pump 1\npulses engine 0.5 1 2\n"
+  expected = """
+    Modes
+      mode       Hz  strains most
+         1  15.9155  coupling (66.7% of the strain energy)
+
+    Passed on the way up to 2400.00 rpm, by the speed of pump
+          rpm  mode  pulses from  per turn
+       954.93     1  pump                1
+       954.93     1  engine              2
+      1909.86     1  engine              1
+
+    No barred speeds of pump from 2400.00 to 3000.00 rpm, with a margin of 10%.
+    """
+  with_tool(() => expect_report_ending("-", input, expected))
+}
+
+test "passed resonances follow the shapes, and a repeated pulse count is listed once"
+    with scenarios {
+  input = "speed motor 1480 1480\nmargin 0\nmass motor 3\nmass pump 1\n"
+    + "shaft coupling motor pump 7500\npulses pump 1 6 6\n"
+  expected = """
+    Shafts in mode 1
+      shaft     real twist (rad)  real torque (N m)  strain energy
+      coupling           1.33333              10000         100.0%
+
+    Passed on the way up to 1480.00 rpm, by the speed of motor
+         rpm  mode  pulses from  per turn
+      159.15     1  pump                6
+      954.93     1  pump                1
+
+    No barred speeds of motor from 1480.00 to 1480.00 rpm, with a margin of 0%.
+    """
+  with_tool(() => expect_report_ending("--shapes -", input, expected))
+}
+
+test "free rotation isn't passed on the way up" with scenarios {
+  input = "speed motor 1450 1500\nmass motor 2\nmass pump 1\nmesh motor 20 pump 40\npulses pump 5\n"
+  expected = """
+    No modes: the train can only turn as a whole.
+
+    No barred speeds of motor from 1450.00 to 1500.00 rpm, with a margin of 10%.
+    """
+  with_tool(() => expect_report_ending("-", input, expected))
 }

@@ -6,7 +6,7 @@ import ./modes { Mode }
 import ./referred { Referred }
 import ./resonance
 import ./strain { Strain }
-import ./train { SpeedRange, Train }
+import ./train { Pulses, SpeedRange, Train }
 
 pub fn write(found: Analysis, with_shapes: Bool) -> Text {
   var sections: List<Text> = [referred_masses(found.train, found.referred)]
@@ -22,6 +22,7 @@ pub fn write(found: Analysis, with_shapes: Bool) -> Text {
     }
   }
 
+  if not found.passed.is_empty() { sections.push(passed_list(found)) }
   if not found.resonances.is_empty() { sections.push(resonance_list(found)) }
   sections.push(barred_list(found))
   sections.join("\n")
@@ -84,20 +85,34 @@ fn mode_twists(found: Analysis, mode_number: Int, mode: Mode) -> Text {
   section("Shafts in mode {mode_number}", rows, [:left, :right, :right, :right])
 }
 
+fn passed_list(found: Analysis) -> Text {
+  var rows: List<List<Text>> = [resonance_headings]
+  for passed in found.passed {
+    rows.push(resonance_cells(found.train, passed.speed, passed.mode, passed.pulses))
+  }
+
+  title = "Passed on the way up to {found.train.running.low} rpm, "
+    + "by the speed of {found.train.reference_name()}"
+  section(title, rows, resonance_alignments)
+}
+
 fn resonance_list(found: Analysis) -> Text {
-  var rows: List<List<Text>> = [["rpm", "mode", "pulses from", "per turn", "bars"]]
+  var rows: List<List<Text>> = [resonance_headings + ["bars"]]
   for resonance in found.resonances {
-    rows.push([
-      resonance.speed.to_fixed(2),
-      "{resonance.mode + 1}",
-      found.train.masses[resonance.pulses.mass].name,
-      "{resonance.pulses.per_turn}",
-      span(resonance.band),
-    ])
+    cells = resonance_cells(found.train, resonance.speed, resonance.mode, resonance.pulses)
+    rows.push(cells + [span(resonance.band)])
   }
 
   title = "Resonances, by the speed of {found.train.reference_name()}"
-  section(title, rows, [:right, :right, :left, :right, :left])
+  section(title, rows, resonance_alignments + [:left])
+}
+
+// Both tables of resonances have these columns.
+const resonance_headings: List<Text> = ["rpm", "mode", "pulses from", "per turn"]
+const resonance_alignments: List<unicode.Align> = [:right, :right, :left, :right]
+
+fn resonance_cells(train: Train, speed: F64, mode: Size, pulses: Pulses) -> List<Text> {
+  [speed.to_fixed(2), "{mode + 1}", train.masses[pulses.mass].name, "{pulses.per_turn}"]
 }
 
 fn barred_list(found: Analysis) -> Text {

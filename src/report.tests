@@ -129,6 +129,39 @@ test "each mode and pulse rate that meet near the running range are printed once
   expect rows.map(row => value(row[0])).is_sorted()
 }
 
+test "all resonances up to top speed are printed, and just the slow ones as passed" (seed: Int) {
+  sample = samples.sample(seed, decades: each(0.0, 1.0, 28.0), gear_loops: each(0, 1))
+  printed = print_sample(sample, seed)
+  title = "Passed on the way up to {printed.low}.00 rpm, by the speed of m{printed.reference}\n"
+  (passed, barring) = (printed.rows(title), printed.rows("Resonances"))
+  var matched = 0
+  for i, frequency in printed.frequencies() {
+    for source in printed.sources {
+      hertz_per_rpm = printed.speed(source.mass).abs() * source.per_turn / 60.0
+      cause: List<Text> = ["{i + 1}", "m{source.mass}", "{source.per_turn}"]
+      listed = passed.filter(row => row[1..] == cause)
+      expect listed.size <= 1
+
+      // These go by how fast the pulses are at each end of the running range.
+      (least, most) = (frequency * (1.0 - precision), frequency * (1.0 + precision))
+      if printed.low * hertz_per_rpm < least { expect listed.is_empty() }
+      if printed.low * hertz_per_rpm > most { expect listed.size == 1 }
+      if printed.high * hertz_per_rpm > most {
+        expect listed.size == 1 or barring.any(row => row[1..4] == cause)
+      }
+
+      for row in listed {
+        expect is_close(value(row[0]), frequency / hertz_per_rpm, slack: 0.005)
+        matched += 1
+      }
+    }
+  }
+
+  expect matched == passed.size
+  expect passed.map(row => value(row[0])).is_sorted()
+  expect printed.text.contains("Passed") == (matched > 0)
+}
+
 test "each barred range spans its resonances, and names just their modes" (seed: Int) {
   sample = samples.sample(seed, decades: each(0.0, 1.0, 4.0), gear_loops: each(0, 1))
   printed = print_sample(sample, seed)

@@ -6,6 +6,9 @@ import ./train { Margin, Pulses, Rpm, SpeedRange, Train }
 // `speed` is the reference's, in rpm, and `band` is the running speeds that are too near it.
 pub data Resonance { speed: F64, mode: Size, pulses: Pulses, band: SpeedRange }
 
+// A resonance below the running range, which the train goes through on every start and stop.
+pub data Passed { speed: F64, mode: Size, pulses: Pulses }
+
 // Says that the train can run at this speed, and that it's within the margin of the one at which
 // these pulses have the mode's frequency. The ends of the margin are rounded outward.
 pub spec fn is_too_near(
@@ -87,14 +90,26 @@ pub fn find(train: Train, referred: Referred, modes: [Mode]) -> List<Resonance> 
         }
       }
 
-      per_reference_turn = pulses.per_turn * referred.masses[pulses.mass].speed.abs()
-      speed = 60.0 * mode.frequency / per_reference_turn
+      speed = resonant_speed(mode, pulses, referred)
       band = band_around(speed, train.margin, train.running) else continue
       found.push(Resonance { speed, mode: index, pulses, band })
     }
   }
 
   found.sorted_by(resonance => resonance.speed)
+}
+
+// Returns the resonances below the running range, slowest first.
+pub fn find_passed(train: Train, referred: Referred, modes: [Mode]) -> List<Passed> {
+  var found = List<Passed>()
+  for index, mode in modes {
+    for pulses in train.pulses {
+      speed = resonant_speed(mode, pulses, referred)
+      if speed < F64(train.running.low) { found.push(Passed { speed, mode: index, pulses }) }
+    }
+  }
+
+  found.sorted_by(passed => passed.speed)
 }
 
 // Returns the modes that bar some speed in this range, in order and each once.
@@ -119,6 +134,12 @@ pub fn modes_barring(range: SpeedRange, resonances: [Resonance]) -> List<Size> {
   causes.sort()
   causes.dedup()
   causes
+}
+
+// Returns the reference's speed, in rpm, at which these pulses have the mode's frequency.
+fn resonant_speed(mode: Mode, pulses: Pulses, referred: Referred) -> F64 {
+  per_reference_turn = pulses.per_turn * referred.masses[pulses.mass].speed.abs()
+  60.0 * mode.frequency / per_reference_turn
 }
 
 // Returns the running speeds within the margin, if there are any. The ends are rounded outward

@@ -30,6 +30,26 @@ test "a machine that's geared up meets a mode at a lower speed of the reference"
     == [(200.0, 5.0), (1500.0, 2.0)]
 }
 
+fn modes_at(frequencies: [F64]) -> List<Mode> {
+  frequencies.map(frequency => Mode { frequency, angles: [], twists: [] })
+}
+
+test "a resonance that's exactly at the low speed isn't passed, whatever the margin" {
+  train = parse.parse("mass a 1\npulses a 60\nspeed a 1000.1 2000\nmargin {each(0, 10, 99)}")
+  around = modes_at([1000.0999999999999, 1000.1, 1000.1000000000001])
+  expect find_passed(train, referred.refer(train), around).map(passed => passed.mode) == [0]
+}
+
+test "in both lists, ties go by mode and then by the order of the pulses" {
+  train =
+    parse.parse("mass a 1\nmass b 1\nmesh a 40 b 20\npulses b 2 1\npulses a 2\nspeed a 310 900")
+  (equivalent, octave) = (referred.refer(train), modes_at([10.0, 20.0]))
+  passed = find_passed(train, equivalent, octave).map(row => (row.speed, row.mode, row.pulses.mass))
+  barring = find(train, equivalent, octave).map(row => (row.speed, row.mode, row.pulses.mass))
+  expect passed == [(150.0, 0, 1), (300.0, 0, 1), (300.0, 0, 0), (300.0, 1, 1)]
+  expect barring[..3] == passed[1..]
+}
+
 // This goes the other way from the program: it picks a running speed, and works out its pulses.
 test "a running speed is barred just when a pulse is near a mode there" (seed: Int) {
   sample = samples.sample(seed, decades: 1.0, gear_loops: each(0, 1))
