@@ -18,7 +18,7 @@ None.
 ## Other rules
 - A barred range includes both ends. They're rounded outward to 0.01 rpm, and cut off at the running range. For a very slow machine, refer the train to a faster shaft.
 - A resonance just outside the running range is listed under Resonances if its margin reaches in.
-- A resonance is passed if its own speed, before any rounding, is below the low speed. So one at 954.9297 rpm is passed on the way up to 954.93, though the two print alike.
+- A resonance is passed if its own speed, before any rounding, is below the low speed. So one at 954.9297 rpm is passed on the way up to 954.93, though the two print alike. Above 7e13 rpm, where a float can't tell hundredths apart, one at the low speed also counts as passed if rounding puts its whole margin below the range.
 - Both tables of resonances come slowest first. Ties go by mode, and then by the order of the pulses in the file.
 - Lines end in LF or CR LF. A comment that goes on past any other line break, or any control character but a tab, is refused, since it could hide a statement.
 - A pulse count that's given twice for one mass counts once.

@@ -105,7 +105,7 @@ pub fn find_passed(train: Train, referred: Referred, modes: [Mode]) -> List<Pass
   for index, mode in modes {
     for pulses in train.pulses {
       speed = resonant_speed(mode, pulses, referred)
-      if speed < F64(train.running.low) { found.push(Passed { speed, mode: index, pulses }) }
+      if is_below_range(speed, train) { found.push(Passed { speed, mode: index, pulses }) }
     }
   }
 
@@ -142,6 +142,18 @@ fn resonant_speed(mode: Mode, pulses: Pulses, referred: Referred) -> F64 {
   60.0 * mode.frequency / per_reference_turn
 }
 
+fn is_below_range(speed: F64, train: Train) -> Bool {
+  if speed < F64(train.running.low) { return true }
+
+  // Above 7e13 rpm and with next to no margin, rounding can put the whole margin below the range
+  // though the speed is at its low end. That resonance bars nothing, so it has to count as passed.
+  top_of_margin(speed, train.margin) is some(top) and top < train.running.low
+}
+
+fn top_of_margin(speed: F64, margin: Margin) -> Rpm? {
+  Rpm.from_float(speed * (100.0 + margin) / 100.0, :ceiling)
+}
+
 // Returns the running speeds within the margin, if there are any. The ends are rounded outward
 // here, before any merging, so that ranges which are printed apart really are apart.
 fn band_around(speed: F64, margin: Margin, running: SpeedRange) -> SpeedRange? {
@@ -149,7 +161,7 @@ fn band_around(speed: F64, margin: Margin, running: SpeedRange) -> SpeedRange? {
 
   // An end that's too large for an Rpm is above every running speed.
   low = try Rpm.from_float(speed * (100.0 - margin) / 100.0, :floor)
-  high = Rpm.from_float(speed * (100.0 + margin) / 100.0, :ceiling) else running.high
+  high = top_of_margin(speed, margin) else running.high
   if high < running.low or low > running.high { return none }
   SpeedRange { low: max(low, running.low), high: min(high, running.high) }
 }

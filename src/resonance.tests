@@ -40,6 +40,17 @@ test "a resonance that's exactly at the low speed isn't passed, whatever the mar
   expect find_passed(train, referred.refer(train), around).map(passed => passed.mode) == [0]
 }
 
+// Above 7e13 rpm, floats are more than 0.01 apart, so rounding can move a margin off its resonance.
+test "a resonance at the low speed is in one of the lists, however fast that is" {
+  speed = each(954.93, 91094483588785.25, 112988800944759.83, 225977601889519.66)
+  train = parse.parse("mass a 1\npulses a 60\nmargin 0\nspeed a {speed} 900000000000000")
+
+  // Some of these give just that speed, once they're rounded.
+  around = modes_at([F64.from_bits(speed.bits() - 2 + u64(each(0..=4)))])
+  equivalent = referred.refer(train)
+  expect find_passed(train, equivalent, around).size + find(train, equivalent, around).size > 0
+}
+
 test "in both lists, ties go by mode and then by the order of the pulses" {
   train =
     parse.parse("mass a 1\nmass b 1\nmesh a 40 b 20\npulses b 2 1\npulses a 2\nspeed a 310 900")
