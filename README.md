@@ -70,6 +70,8 @@ The proofs begin with the train as it was read, and end with the results that ar
 
 Proved, for every run that gives a report:
 - **No resonance is missed.** Every mode is set against every pulse rate. A running speed is barred just when it's within the margin of one of them, and each listed resonance bars just the speeds that its mode and pulses should. The margin's ends are worked out in floating point and rounded by the library, and that they're accurate and rounded outward is only tested.
+- **Every resonance below the running range is listed as passed, and just once.** Each one listed is a mode and a pulse rate of the train, at the speed where they meet, and either that speed or its whole margin is below the range. That the margin makes no difference to this, apart from rounding above 7e13 rpm, is only tested, and so is the order of the list.
+- A resonance is in at least one of the two lists if its margin holds any speed from rest to the top of the running range. As above, that the margin's ends are accurate is only tested.
 - Barred ranges are sorted, and no two overlap or touch. Together they bar exactly the speeds that the listed resonances bar, even between one hundredth of an rpm and the next, and those are all in the running range.
 - Two masses are one body just when a chain of meshes joins them, and there's one mode fewer than there are bodies with inertia. That the mode left out is the free rotation is only tested.
 - Scaling a gear ratio and comparing two are exact, no ratio is 0, and the reference's is 1.
@@ -91,5 +93,5 @@ Only tested, mostly on random trains of up to nine masses, with loops of shafts 
 - Shapes obey Newton's law in the real, geared train. On trains without gears or loops, that's also tested for each mass at its own scale, however light it is, apart from modes that blend.
 - The shaft that's named has the largest share of the strain energy, also where modes share a frequency.
 - Every running speed within the margin of a resonance is barred, and none that's more than 0.01 rpm outside one. This test starts from the speed and works out its pulses, so it doesn't share the proof's formula.
-- The printed report is read back and compared with the train: its ratios, referred values, frequencies, resonances, barred ranges and their modes, shapes, and real twists and torques.
+- The printed report is read back and compared with the train: its ratios, referred values, frequencies, both tables of resonances, barred ranges and their modes, shapes, and real twists and torques.
 - Reading the file. Mistakes are tested on fixed examples, and damaged files only for not crashing.

@@ -66,16 +66,30 @@ pub fn analyze(input: [u8]) -> Analysis {
     }
   }
 
+  claim if succeeds {
+    resonance.misses_none_passed(result.passed, result.train, result.referred, result.modes)
+      and resonance.are_really_passed(result.passed, result.train, result.referred, result.modes)
+      and resonance.has_no_repeats(result.passed)
+  }
+
+  claim if succeeds {
+    resonance.shows_all_met(
+      result.passed, result.resonances, result.train, result.referred, result.modes,
+    )
+  }
+
   entered = parse.parse(input)
   equivalent = referred.refer(entered)
   found = modes.solve(equivalent)
   resonances = resonance.find(entered, equivalent, found)
+  passed = resonance.find_passed(entered, equivalent, found)
+  proof resonance.lists_leave_no_gap(passed, resonances, entered, equivalent, found)
   Analysis {
     train: entered,
     referred: equivalent,
     modes: found,
     strains: strain.most_strained(found, equivalent.springs),
-    passed: resonance.find_passed(entered, equivalent, found),
+    passed,
     barred: barred.merge(resonances.map(each => each.band)),
     resonances,
   }

@@ -29,6 +29,8 @@ type Draft {
 }
 
 pub fn parse(input: [u8]) -> Train {
+  claim if succeeds { result.pulses.all_distinct(pulses => pulses) }
+
   text = input.utf8() else fail Refusal { reason: "the file isn't UTF-8 text" }
   statements = split_statements(text.trim_prefix("\u{feff}"))
 

@@ -9,8 +9,21 @@ pub data Resonance { speed: F64, mode: Size, pulses: Pulses, band: SpeedRange }
 // A resonance below the running range, which the train goes through on every start and stop.
 pub data Passed { speed: F64, mode: Size, pulses: Pulses }
 
+// The reference's speed at which these pulses have the mode's frequency.
+pub spec fn meeting_speed(mode: Mode, pulses: Pulses, referred: Referred) -> F64? {
+  machine = try referred.masses.get(pulses.mass)
+  60.0 * mode.frequency / (pulses.per_turn * machine.speed.abs())
+}
+
+// The ends of the margin are rounded outward.
+pub spec fn is_within_margin(speed: Rpm, resonant: F64, margin: Margin) -> Bool {
+  lowest = Rpm.from_float(resonant * (100.0 - margin) / 100.0, :floor)
+  highest = Rpm.from_float(resonant * (100.0 + margin) / 100.0, :ceiling)
+  lowest is some(low) and low <= speed <= (highest else speed)
+}
+
 // Says that the train can run at this speed, and that it's within the margin of the one at which
-// these pulses have the mode's frequency. The ends of the margin are rounded outward.
+// these pulses have the mode's frequency.
 pub spec fn is_too_near(
   speed: Rpm,
   mode: Mode,
@@ -18,13 +31,9 @@ pub spec fn is_too_near(
   train: Train,
   referred: Referred,
 ) -> Bool {
-  machine = referred.masses.get(pulses.mass) else return false
-  resonant = 60.0 * mode.frequency / (pulses.per_turn * machine.speed.abs())
-  lowest = Rpm.from_float(resonant * (100.0 - train.margin) / 100.0, :floor)
-  highest = Rpm.from_float(resonant * (100.0 + train.margin) / 100.0, :ceiling)
   train.running.low <= speed <= train.running.high
-    and lowest is some(low)
-    and low <= speed <= (highest else speed)
+    and meeting_speed(mode, pulses, referred) is some(resonant)
+    and is_within_margin(speed, resonant, train.margin)
 }
 
 // Every mode is set against every pulse rate. Each speed that's too near is in a band that names
@@ -55,6 +64,99 @@ pub spec fn is_real(resonance: Resonance, train: Train, referred: Referred, mode
   resonance.mode < modes.size and train.pulses.has(resonance.pulses) and every speed: Rpm {
     (resonance.band.low <= speed <= resonance.band.high)
       == is_too_near(speed, modes[resonance.mode], resonance.pulses, train, referred)
+  }
+}
+
+// Says that this resonant speed is below the running range, or else that all of its margin is.
+pub spec fn is_passed(resonant: F64, train: Train) -> Bool {
+  highest = Rpm.from_float(resonant * (100.0 + train.margin) / 100.0, :ceiling)
+  resonant < F64(train.running.low) or (highest is some(high) and high < train.running.low)
+}
+
+pub spec fn is_listed(found: [Passed], mode: Int, pulses: Pulses) -> Bool {
+  any passed in found { passed.mode == mode and passed.pulses == pulses }
+}
+
+pub spec fn misses_none_passed(
+  found: [Passed],
+  train: Train,
+  referred: Referred,
+  modes: [Mode],
+) -> Bool {
+  every index, mode in modes {
+    every pulses in train.pulses {
+      if meeting_speed(mode, pulses, referred) is some(speed) and is_passed(speed, train) {
+        is_listed(found, index, pulses)
+      }
+    }
+  }
+}
+
+// Each names one of the modes and one of the pulse rates, and has the speed at which they meet.
+pub spec fn are_really_passed(
+  found: [Passed],
+  train: Train,
+  referred: Referred,
+  modes: [Mode],
+) -> Bool {
+  every passed in found {
+    passed.mode < modes.size
+      and train.pulses.has(passed.pulses)
+      and meeting_speed(modes[passed.mode], passed.pulses, referred) is some(speed)
+      and identical(passed.speed, speed)
+      and is_passed(speed, train)
+  }
+}
+
+pub spec fn has_no_repeats(found: [Passed]) -> Bool {
+  found.all_distinct(passed => (passed.mode, passed.pulses))
+}
+
+// Between rest and top speed, the train comes near no resonance that's in neither list.
+pub spec fn shows_all_met(
+  passed: [Passed],
+  barring: [Resonance],
+  train: Train,
+  referred: Referred,
+  modes: [Mode],
+) -> Bool {
+  every index, mode in modes {
+    every pulses in train.pulses {
+      every speed: Rpm {
+        if speed <= train.running.high
+            and meeting_speed(mode, pulses, referred) is some(resonant)
+            and is_within_margin(speed, resonant, train.margin) {
+          is_listed(passed, index, pulses)
+            or any resonance in barring { resonance.mode == index and resonance.pulses == pulses }
+        }
+      }
+    }
+  }
+}
+
+pub proof fn lists_leave_no_gap(
+  passed: [Passed],
+  barring: [Resonance],
+  train: Train,
+  referred: Referred,
+  modes: [Mode],
+) {
+  require misses_none_passed(passed, train, referred, modes)
+  require misses_none(barring, train, referred, modes)
+  claim shows_all_met(passed, barring, train, referred, modes)
+
+  // The margin of a resonance that isn't passed reaches at least as high as the low speed.
+  prove every mode in modes {
+    every pulses in train.pulses {
+      every speed: Rpm {
+        if speed <= train.running.high
+            and meeting_speed(mode, pulses, referred) is some(resonant)
+            and is_within_margin(speed, resonant, train.margin) {
+          is_passed(resonant, train)
+            or is_too_near(max(speed, train.running.low), mode, pulses, train, referred)
+        }
+      }
+    }
   }
 }
 
@@ -101,9 +203,31 @@ pub fn find(train: Train, referred: Referred, modes: [Mode]) -> List<Resonance> 
 
 // Returns the resonances below the running range, slowest first.
 pub fn find_passed(train: Train, referred: Referred, modes: [Mode]) -> List<Passed> {
+  claim misses_none_passed(result, train, referred, modes)
+  claim are_really_passed(result, train, referred, modes)
+  claim if train.pulses.all_distinct(pulses => pulses) { has_no_repeats(result) }
+
   var found = List<Passed>()
   for index, mode in modes {
-    for pulses in train.pulses {
+    invariant misses_none_passed(found, train, referred, modes[..index])
+    invariant are_really_passed(found, train, referred, modes)
+    invariant if train.pulses.all_distinct(pulses => pulses) { has_no_repeats(found) }
+    invariant every passed in found { passed.mode < index }
+
+    for at, pulses in train.pulses {
+      invariant misses_none_passed(found, train, referred, modes[..index])
+      invariant are_really_passed(found, train, referred, modes)
+      invariant if train.pulses.all_distinct(each => each) { has_no_repeats(found) }
+      invariant every passed in found {
+        passed.mode < index or (passed.mode == index and train.pulses[..at].has(passed.pulses))
+      }
+
+      invariant every done in train.pulses[..at] {
+        if meeting_speed(mode, done, referred) is some(met) and is_passed(met, train) {
+          is_listed(found, index, done)
+        }
+      }
+
       speed = resonant_speed(mode, pulses, referred)
       if is_below_range(speed, train) { found.push(Passed { speed, mode: index, pulses }) }
     }
