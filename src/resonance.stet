@@ -209,15 +209,14 @@ pub fn find_passed(train: Train, referred: Referred, modes: [Mode]) -> List<Pass
 
   var found = List<Passed>()
   for index, mode in modes {
+    // Each earlier mode has been set against all of the pulses.
     invariant misses_none_passed(found, train, referred, modes[..index])
-    invariant are_really_passed(found, train, referred, modes)
-    invariant if train.pulses.all_distinct(pulses => pulses) { has_no_repeats(found) }
-    invariant every passed in found { passed.mode < index }
 
     for at, pulses in train.pulses {
-      invariant misses_none_passed(found, train, referred, modes[..index])
       invariant are_really_passed(found, train, referred, modes)
       invariant if train.pulses.all_distinct(each => each) { has_no_repeats(found) }
+
+      // All that's listed comes from an earlier pair, so this pair can't be a repeat.
       invariant every passed in found {
         passed.mode < index or (passed.mode == index and train.pulses[..at].has(passed.pulses))
       }
