@@ -40,3 +40,9 @@ check_modes '100 * sin(number * pi / (2 * count)) / pi' < report
 train 0 > star
 "$PROGRAM" star > report
 check_modes '100 * (number < count - 1 ? 1 : sqrt(count)) / (2 * pi)' < report
+
+# The chain's modes are all below 32 Hz, so each meets both pulse rates on the way up to 2500 rpm.
+sed 's/^speed m0 0 /speed m0 2500 /' chain | "$PROGRAM" - > report
+passed=$(sed -n '/^Passed on the way up to 2500.00 rpm/,/^$/p' report | grep -c ' m0  *[12]$')
+[ "$passed" = $((2 * (count - 1))) ] || { echo "$passed resonances are passed"; exit 1; }
+grep -q '^No barred speeds' report
