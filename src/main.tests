@@ -295,3 +295,13 @@ test "free rotation isn't passed on the way up" with scenarios {
     """
   with_tool(() => expect_report_ending("-", input, expected))
 }
+
+test "firing angles, dampings and limits change nothing without a torque line" with scenarios {
+  plain = pump_running("0 1500")
+  with_tool(() => {
+    expect run_command(
+      "-",
+      input: "{plain}\nfires pump 0 180\ndamping 2 coupling\nlimit 1e30 coupling",
+    ) == run_command("-", input: plain)
+  })
+}

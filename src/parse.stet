@@ -1,18 +1,23 @@
 // Reads a train from its file, which has one statement on each line, in any order.
 import unicode
 import ./train {
-  Margin, Mass, Mesh, Pulses, Quantity, Refusal, Rpm, Shaft, SpeedRange, Teeth, Train,
+  Damping, FiringAngle, Margin, Mass, Mesh, Pulses, Quantity, Refusal, Rpm, Shaft, SpeedRange,
+  Teeth, Train,
 }
 
 const default_margin: Margin = 10.0
 
-table Keyword | form: Str {
-  mass        | "mass NAME INERTIA"
-  shaft       | "shaft NAME MASS MASS STIFFNESS"
-  mesh        | "mesh MASS TEETH MASS TEETH [internal]"
-  speed       | "speed MASS LOW HIGH"
-  pulses      | "pulses MASS PER_TURN..."
-  margin      | "margin PERCENT"
+// Statements are read in rounds, so that a line can name a mass or a shaft that's further down.
+table Keyword | round: Int | form: Str {
+  mass        | 1          | "mass NAME INERTIA"
+  shaft       | 2          | "shaft NAME MASS MASS STIFFNESS"
+  mesh        | 2          | "mesh MASS TEETH MASS TEETH [internal]"
+  speed       | 2          | "speed MASS LOW HIGH"
+  pulses      | 2          | "pulses MASS PER_TURN..."
+  margin      | 2          | "margin PERCENT"
+  fires       | 2          | "fires MASS DEGREES..."
+  damping     | 3          | "damping PERCENT SHAFT..."
+  limit       | 3          | "limit TORQUE SHAFT..."
 }
 
 type Statement { line: Int, keyword: Keyword, words: List<Text> }
@@ -21,6 +26,7 @@ type Statement { line: Int, keyword: Keyword, words: List<Text> }
 type Draft {
   masses: List<Mass> = [],
   mass_by_name: Map<Text, Size> = Map(),
+  fired_masses: Set<Size> = Set(),
   shafts: List<Shaft> = [],
   meshes: List<Mesh> = [],
   speed: (Size, SpeedRange)? = none,
@@ -34,9 +40,8 @@ pub fn parse(input: [u8]) -> Train {
   text = input.utf8() else fail Refusal { reason: "the file isn't UTF-8 text" }
   statements = split_statements(text.trim_prefix("\u{feff}"))
 
-  // The masses come first, so that any line can name one that's further down.
   var draft = Draft {}
-  for statement in statements.sorted_by(statement => statement.keyword != :mass) {
+  for statement in statements.sorted_by(statement => statement.keyword.round) {
     match statement.keyword {
       :mass => draft.add_mass(statement)
       :shaft => draft.add_shaft(statement)
@@ -44,6 +49,9 @@ pub fn parse(input: [u8]) -> Train {
       :speed => draft.set_speed(statement)
       :pulses => draft.add_pulses(statement)
       :margin => draft.set_margin(statement)
+      :fires => draft.set_cylinders(statement)
+      :damping => draft.set_damping(statement)
+      :limit => draft.set_limit(statement)
     }
   }
 
@@ -161,6 +169,39 @@ fn Draft.set_margin(edit self, statement: Statement) {
   @margin = statement.margin(word)
 }
 
+fn Draft.set_cylinders(edit self, statement: Statement) {
+  [name, _, ..] = statement.words else fail statement.wrong_form()
+  mass = @find_mass(statement, name)
+  if not @fired_masses.add(mass) {
+    fail statement.refusal("'{name}' already has its firing angles")
+  }
+
+  @masses[mass].cylinders = statement.words[1..].map(word => statement.firing_angle(word))
+}
+
+fn Draft.set_damping(edit self, statement: Statement) {
+  [word, _, ..] = statement.words else fail statement.wrong_form()
+  damping = statement.damping(word)
+  for index in @find_shafts(statement, statement.words[1..]) {
+    edit shaft = @shafts[index]
+    if shaft.damping is not none {
+      fail statement.refusal("'{shaft.name}' already has a damping")
+    }
+
+    shaft.damping = damping
+  }
+}
+
+fn Draft.set_limit(edit self, statement: Statement) {
+  [word, _, ..] = statement.words else fail statement.wrong_form()
+  limit = statement.quantity(word, "a limit is a number")
+  for index in @find_shafts(statement, statement.words[1..]) {
+    edit shaft = @shafts[index]
+    if shaft.limit is not none { fail statement.refusal("'{shaft.name}' already has a limit") }
+    shaft.limit = limit
+  }
+}
+
 fn Draft.finish(self) -> Train {
   (reference, running) = @speed else fail missing(:speed)
   if @masses.all(mass => mass.inertia is none) {
@@ -192,6 +233,20 @@ fn Draft.find_ends(self, statement: Statement, first: Str, second: Str) -> (Size
   ends
 }
 
+fn Draft.find_shafts(self, statement: Statement, names: [Text]) -> List<Size> {
+  statement.refuse_repeats(names)
+  names.map(name => {
+    @shafts.find_where(shaft => shaft.name == name)
+      else fail statement.refusal("there's no shaft named '{name}'")
+  })
+}
+
+fn Statement.refuse_repeats(self, names: [Text]) {
+  for at, name in names {
+    if names[..at].has(name) { fail @refusal("'{name}' is named twice") }
+  }
+}
+
 fn Statement.quantity(self, word: Str, rule: Str) -> Quantity {
   if word.to_float() is some(number) and Quantity.of(number) is some(quantity) { return quantity }
   fail @refusal("{rule} {train.quantity_range}, not '{word}'")
@@ -210,6 +265,16 @@ fn Statement.rpm(self, word: Str) -> Rpm {
 fn Statement.margin(self, word: Str) -> Margin {
   if word.to_float() is some(number) and Margin.of(number) is some(margin) { return margin }
   fail @refusal("a margin is a number from 0 to below 100, not '{word}'")
+}
+
+fn Statement.firing_angle(self, word: Str) -> FiringAngle {
+  if word.to_float() is some(number) and FiringAngle.of(number) is some(angle) { return angle }
+  fail @refusal("a firing angle is a number from 0 to 720, not '{word}'")
+}
+
+fn Statement.damping(self, word: Str) -> Damping {
+  if word.to_float() is some(number) and Damping.of(number) is some(damping) { return damping }
+  fail @refusal("a damping is a number from 0.1 to 25, not '{word}'")
 }
 
 fn Statement.wrong_form(self) -> Refusal { @refusal("expected '{@keyword.form}'") }

@@ -25,7 +25,10 @@ test "reads statements in any order, past comments, blank lines, CR LF and a byt
 
 test "a wrong line is refused, with its number and the reason" {
   (line, reason) = each(
-    ("gear a b", "'gear' isn't one of: mass, shaft, mesh, speed, pulses, margin"),
+    (
+      "gear a b",
+      "'gear' isn't one of: mass, shaft, mesh, speed, pulses, margin, fires, damping, limit",
+    ),
     ("mass c", "expected 'mass NAME INERTIA'"),
     ("mass \u{1b}[2J 1", "there's a control character in this line"),
     ("mass a 3", "there's already a mass named 'a'"),
@@ -94,3 +97,39 @@ expect refusal_of("mass a 0\nspeed a 0 1") == "no mass has any inertia"
 expect refusal_of([0xff]) == "the file isn't UTF-8 text"
 expect refusal_of(two_masses + "margin 5\nmargin 5") == "line 5: the margin is already given"
 expect parse(two_masses).margin == 10.0
+
+const two_shafts = "shaft s a b 1\nshaft t a b 2\n"
+
+test "reads firing angles, dampings and limits, even above the parts that they name" {
+  read = parse(
+    "fires b 0 720 90.5 90.5\ndamping 0.1 t\ndamping 25 s\nlimit 1e30 t s\n{two_shafts}{two_masses}"
+  )
+  expect read.masses.map(mass => mass.cylinders) == [[0.0], [0.0, 720.0, 90.5, 90.5]]
+  expect read.shafts[0].damping == 25.0 and read.shafts[1].damping == 0.1
+  expect read.shafts.all(shaft => shaft.limit == 1e30)
+}
+
+test "a wrong firing angle, damping or limit is refused, and named" {
+  (line, reason) = each(
+    ("fires b", "expected 'fires MASS DEGREES...'"),
+    ("fires s 0", "there's no mass named 's'"),
+    ("fires a 0", "'a' already has its firing angles"),
+    ("fires b 0 720.01", "a firing angle is a number from 0 to 720, not '720.01'"),
+    ("fires b -1", "a firing angle is a number from 0 to 720, not '-1'"),
+    ("fires b nan", "a firing angle is a number from 0 to 720, not 'nan'"),
+    ("damping 2", "expected 'damping PERCENT SHAFT...'"),
+    ("damping 2 a", "there's no shaft named 'a'"),
+    ("damping 2 t t", "'t' is named twice"),
+    ("damping 2 t s", "'s' already has a damping"),
+    ("damping 0.099 t", "a damping is a number from 0.1 to 25, not '0.099'"),
+    ("damping 25.01 t", "a damping is a number from 0.1 to 25, not '25.01'"),
+    ("limit 9", "expected 'limit TORQUE SHAFT...'"),
+    ("limit 9 t u", "there's no shaft named 'u'"),
+    ("limit 9 t t", "'t' is named twice"),
+    ("limit 9 s", "'s' already has a limit"),
+    ("limit 0 t", "a limit is a number from 1e-30 to 1e30, not '0'"),
+    ("limit 1e31 t", "a limit is a number from 1e-30 to 1e30, not '1e31'"),
+  )
+  expect refusal_of("{two_masses}{two_shafts}fires a 0\ndamping 2 s\nlimit 9 s\n{line}")
+    == "line 9: {reason}"
+}

@@ -12,6 +12,12 @@ pub type Rpm = Decimal(2)
 // How far to keep from a resonant speed, as a percentage of it.
 pub type Margin = F64 where 0.0 <= it < 100.0
 
+// When a cylinder fires, in degrees of its own mass's turning.
+pub type FiringAngle = F64 where 0.0 <= it <= 720.0
+
+// As a percentage of critical damping.
+pub type Damping = F64 where 0.1 <= it <= 25.0
+
 // Both ends are included.
 pub data SpeedRange { low: Rpm, high: Rpm } where low <= high
 
@@ -20,10 +26,18 @@ pub fn SpeedRange.overlaps(self, other: SpeedRange) -> Bool {
 }
 
 // `inertia` is in kg m^2, and is none for a gear or a joint that's too light to count.
-pub data Mass { line: Int, name: Text, inertia: Quantity? }
+pub data Mass { line: Int, name: Text, inertia: Quantity?, cylinders: List<FiringAngle> = [0.0] }
 
-// `stiffness` is in N m/rad.
-pub data Shaft { line: Int, name: Text, from: Size, to: Size, stiffness: Quantity }
+// `stiffness` is in N m/rad. `limit` is the vibratory torque that it may carry, in N m.
+pub data Shaft {
+  line: Int,
+  name: Text,
+  from: Size,
+  to: Size,
+  stiffness: Quantity,
+  damping: Damping? = none,
+  limit: Quantity? = none,
+}
 
 // Two gears whose teeth don't give. They turn opposite ways, unless the mesh is internal.
 pub data Mesh {
