@@ -305,3 +305,38 @@ test "firing angles, dampings and limits change nothing without a torque line" w
     ) == run_command("-", input: plain)
   })
 }
+
+test "a torque meets a mode as pulses do, and its row names all of its masses" with scenarios {
+  input = pump_running("0 1500") + "\ntorque 2 9 pump motor\ndamping 2 coupling\nlimit 1 coupling"
+  with_tool(() => {
+    expect run_command("-", input: input).stdout.contains("  477.46     1  pump+motor          2  ")
+  })
+}
+
+test "a shaft with no limit is refused by name" with scenarios {
+  input = "speed motor 300 1500\nmass motor 2\nmass hub 0.5\nmass pump 2\n"
+    + "shaft coupling motor hub 10000\nshaft quill hub pump 80000\ntorque 1 100 motor\n"
+    + "damping 2 coupling quill\nlimit 1000 coupling\n"
+  message = "resonance: line 6: 'quill' needs a limit, since the file has a torque line\n"
+  with_tool(() => {
+    expect run_command("-", input: input) == CommandResult { exit_code: 1, stderr: message }
+  })
+}
+
+test "a torque on masses whose speeds differ at all, even in sign, is refused" with scenarios {
+  (mesh, ratio) = each(
+    ("wheel 40 pinion 40", "-1"),
+    (
+      "wheel 100000000000000000 pinion 100000000000000001 internal",
+      "100000000000000000/100000000000000001",
+    ),
+  )
+  input = "speed motor 300 1500\nmass motor 2\nmass wheel 0.5\nmass pinion 0.1\n"
+    + "shaft coupling motor wheel 10000\nmesh {mesh}\ntorque 1 100 motor pinion\n"
+    + "damping 2 coupling\nlimit 1000 coupling\n"
+  message = "resonance: line 7: the masses of a torque need the same speed ratio, "
+    + "but 'pinion' has {ratio} and 'motor' has 1\n"
+  with_tool(() => {
+    expect run_command("-", input: input) == CommandResult { exit_code: 1, stderr: message }
+  })
+}

@@ -2,7 +2,7 @@
 import unicode
 import ./train {
   Damping, FiringAngle, Margin, Mass, Mesh, Pulses, Quantity, Refusal, Rpm, Shaft, SpeedRange,
-  Teeth, Train,
+  Teeth, Torque, Train,
 }
 
 const default_margin: Margin = 10.0
@@ -15,6 +15,7 @@ table Keyword | round: Int | form: Str {
   speed       | 2          | "speed MASS LOW HIGH"
   pulses      | 2          | "pulses MASS PER_TURN..."
   margin      | 2          | "margin PERCENT"
+  torque      | 2          | "torque PER_TURN SIZE MASS..."
   fires       | 2          | "fires MASS DEGREES..."
   damping     | 3          | "damping PERCENT SHAFT..."
   limit       | 3          | "limit TORQUE SHAFT..."
@@ -31,6 +32,7 @@ type Draft {
   meshes: List<Mesh> = [],
   speed: (Size, SpeedRange)? = none,
   pulses: List<Pulses> = [],
+  torques: List<Torque> = [],
   margin: Margin? = none,
 }
 
@@ -49,6 +51,7 @@ pub fn parse(input: [u8]) -> Train {
       :speed => draft.set_speed(statement)
       :pulses => draft.add_pulses(statement)
       :margin => draft.set_margin(statement)
+      :torque => draft.add_torque(statement)
       :fires => draft.set_cylinders(statement)
       :damping => draft.set_damping(statement)
       :limit => draft.set_limit(statement)
@@ -169,6 +172,17 @@ fn Draft.set_margin(edit self, statement: Statement) {
   @margin = statement.margin(word)
 }
 
+fn Draft.add_torque(edit self, statement: Statement) {
+  [count, amount, _, ..] = statement.words else fail statement.wrong_form()
+  per_turn = statement.quantity(count, "a count of pulses is a number")
+  size = statement.quantity(amount, "the size of a torque is a number")
+  names = statement.words[2..]
+  statement.refuse_repeats(names)
+  masses = names.map(name => @find_mass(statement, name))
+  @pulses.push(Pulses { mass: masses[0], per_turn, torque: @torques.size })
+  @torques.push(Torque { line: statement.line, per_turn, size, masses })
+}
+
 fn Draft.set_cylinders(edit self, statement: Statement) {
   [name, _, ..] = statement.words else fail statement.wrong_form()
   mass = @find_mass(statement, name)
@@ -208,11 +222,19 @@ fn Draft.finish(self) -> Train {
     fail Refusal { reason: "no mass has any inertia" }
   }
 
+  if not @torques.is_empty() {
+    for shaft in @shafts {
+      if shaft.damping is none { fail shaft_needs(shaft, :damping) }
+      if shaft.limit is none { fail shaft_needs(shaft, :limit) }
+    }
+  }
+
   Train {
     masses: @masses,
     shafts: @shafts,
     meshes: @meshes,
     pulses: @pulses,
+    torques: @torques,
     margin: @margin else default_margin,
     reference,
     running,
@@ -221,6 +243,13 @@ fn Draft.finish(self) -> Train {
 
 fn missing(keyword: Keyword) -> Refusal {
   Refusal { reason: "the file needs a line '{keyword.form}'" }
+}
+
+fn shaft_needs(shaft: Shaft, keyword: Keyword) -> Refusal {
+  Refusal {
+    line: shaft.line,
+    reason: "'{shaft.name}' needs a {keyword.name}, since the file has a torque line",
+  }
 }
 
 fn Draft.find_mass(self, statement: Statement, name: Str) -> Size {

@@ -27,7 +27,7 @@ test "a wrong line is refused, with its number and the reason" {
   (line, reason) = each(
     (
       "gear a b",
-      "'gear' isn't one of: mass, shaft, mesh, speed, pulses, margin, fires, damping, limit",
+      "'gear' isn't one of: mass, shaft, mesh, speed, pulses, margin, torque, fires, damping, limit",
     ),
     ("mass c", "expected 'mass NAME INERTIA'"),
     ("mass \u{1b}[2J 1", "there's a control character in this line"),
@@ -132,4 +132,38 @@ test "a wrong firing angle, damping or limit is refused, and named" {
   )
   expect refusal_of("{two_masses}{two_shafts}fires a 0\ndamping 2 s\nlimit 9 s\n{line}")
     == "line 9: {reason}"
+}
+
+test "every torque line counts, and takes its place among the pulses" {
+  read = parse("{two_masses}torque 2 50 b a\npulses b 2\ntorque 2 50 b a\npulses b 2")
+  expect read.torques == [
+    Torque { line: 4, per_turn: 2.0, size: 50.0, masses: [1, 0] },
+    Torque { line: 6, per_turn: 2.0, size: 50.0, masses: [1, 0] },
+  ]
+  expect read.pulses == [
+    Pulses { mass: 1, per_turn: 2.0, torque: 0 },
+    Pulses { mass: 1, per_turn: 2.0 },
+    Pulses { mass: 1, per_turn: 2.0, torque: 1 },
+  ]
+}
+
+test "a wrong torque line is refused, and named" {
+  (line, reason) = each(
+    ("torque 1 5", "expected 'torque PER_TURN SIZE MASS...'"),
+    ("torque 0 5 a", "a count of pulses is a number from 1e-30 to 1e30, not '0'"),
+    ("torque 1 -5 a", "the size of a torque is a number from 1e-30 to 1e30, not '-5'"),
+    ("torque 1 5 a c", "there's no mass named 'c'"),
+    ("torque 1 5 a b a", "'a' is named twice"),
+  )
+  expect refusal_of(two_masses + line) == "line 4: {reason}"
+}
+
+test "with a torque line, every shaft needs a damping and a limit" {
+  (lines, verdict) = each(
+    ("damping 2 s\nlimit 9 s t", "line 5: 't' needs a damping, since the file has a torque line"),
+    ("damping 2 s t\nlimit 9 t", "line 4: 's' needs a limit, since the file has a torque line"),
+    ("damping 2 s t\nlimit 9 s t", "accepted"),
+  )
+  expect refusal_of("{two_masses}{two_shafts}torque 1 5 a\n{lines}") == verdict
+  expect refusal_of("{two_masses}{two_shafts}{lines}") == "accepted"
 }

@@ -52,6 +52,7 @@ pub fn refer(train: Train) -> Referred {
   claim if succeeds { is_equivalent(result, train) }
 
   ratios = gearing.speeds(train)
+  gearing.check_torques(train, ratios)
   grouped = bodies.group(train.masses.size, train.meshes)
 
   var masses = List<Mass>()

@@ -112,7 +112,12 @@ const resonance_headings: List<Text> = ["rpm", "mode", "pulses from", "per turn"
 const resonance_alignments: List<unicode.Align> = [:right, :right, :left, :right]
 
 fn resonance_cells(train: Train, speed: F64, mode: Size, pulses: Pulses) -> List<Text> {
-  [speed.to_fixed(2), "{mode + 1}", train.masses[pulses.mass].name, "{pulses.per_turn}"]
+  [speed.to_fixed(2), "{mode + 1}", source_names(train, pulses), "{pulses.per_turn}"]
+}
+
+fn source_names(train: Train, pulses: Pulses) -> Text {
+  torque = pulses.torque else return train.masses[pulses.mass].name
+  train.torques[torque].masses.map(mass => train.masses[mass].name).join("+")
 }
 
 fn barred_list(found: Analysis) -> Text {

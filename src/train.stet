@@ -49,14 +49,19 @@ pub data Mesh {
   is_internal: Bool,
 }
 
-// How often the machine at a mass pulses in one of its own turns.
-pub data Pulses { mass: Size, per_turn: Quantity }
+// How often the machine at a mass pulses in one of its own turns. If the strength is known,
+// `torque` is its position in `Train.torques`, and `mass` is the first of the masses that it's on.
+pub data Pulses { mass: Size, per_turn: Quantity, torque: Size? = none }
+
+// Each cylinder on these masses gets a sinusoidal torque, with an amplitude of `size` N m.
+pub data Torque { line: Int, per_turn: Quantity, size: Quantity, masses: List<Size> }
 
 pub data Train {
   masses: List<Mass>,
   shafts: List<Shaft>,
   meshes: List<Mesh>,
-  pulses: List<Pulses>,
+  pulses: List<Pulses>,  // These come from both `pulses` and `torque` lines, in the file's order.
+  torques: List<Torque> = [],
   margin: Margin,
   reference: Size,      // Everything is referred to the shaft that this mass is on.
   running: SpeedRange,  // The speeds at which the reference runs.
