@@ -140,6 +140,6 @@ pub fn Sample.count_below(self, frequency: F64) -> Int {
 }
 
 // Scales a float up until it's whole.
-fn exact(value: F64) -> Integer {
+pub fn exact(value: F64) -> Integer {
   Integer.from_float(value.ldexp(300)) else panic("it's finite")
 }

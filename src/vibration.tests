@@ -1,0 +1,59 @@
+import math { tau }
+import random
+import ./exact_vibration { Push }
+import ./modes
+import ./parse
+import ./samples
+
+fn referred_to(reference: Str, text: Str) -> Referred {
+  referred.refer(parse.parse("{text}\nspeed {reference} 0 1"))
+}
+
+test "two discs have the textbook twist, from the slowest torque that a file allows to the fastest" {
+  discs = referred_to("a", "mass a 1\nmass b 3\nshaft s a b 7500")
+  omega = each(1e-170, 1e-3, 50.0, 100.0, 200.0, 1e92)
+  expected = 0.75 * 80.0 / (7500.0 - 0.75 * omega * omega).hypot(7500.0 * 0.04)
+  [twist] =
+    Network(discs, [2.0], [Complex { re: 80.0 }, zero]).twists(omega) else panic("one shaft")
+  expect twist.is_near(expected, 1e-13 * expected)
+}
+
+test "a shaft that leads to no inertia, or that gears hold at both ends, doesn't twist" {
+  text = "mass a 1\nmass b 0\nmass c 0\nshaft loose a b 5\nshaft held a c 5\nmesh a 9 c 9 internal"
+  network = Network(referred_to("a", text), [2.0, 2.0], [Complex { re: 1e30 }, zero])
+  expect network.twists(3.0) == [0.0, 0.0]
+}
+
+test "a tree has no more links than shafts, wherever one torque acts" {
+  var text = "mass m0 0\n"
+  for i in 1..40 { text.add("mass m{i} 1\nshaft s{i} m{(i - 1) / 5} m{i} 1\n") }
+  var torques = List.filled(40, zero)
+  torques[each(0, 3, 39)] = Complex { re: 1.0 }
+  expect Network(referred_to("m0", text), List<Damping>.filled(39, 2.0), torques).links.size == 39
+}
+
+test "each shaft's twist is the exact one, however small it is beside the rest" (seed: Int) {
+  sample = samples.sample(seed, decades: each(1.0, 28.0), gear_loops: each(0, 1))
+  equivalent = referred_to("m0", sample.text)
+  var rng = random.stream(seed, 1)
+  dampings = sample.shafts.map(_ => [1, 20, 250][rng.below(3)])
+  pushes = List.filled_by(rng.between(1, 3), _ => {
+    Push { mass: rng.below(sample.masses.size), re: rng.float(), im: rng.float() }
+  })
+
+  var torques = List.filled(sample.body_count, zero)
+  for push in pushes {
+    mass = sample.masses[push.mass]
+    torque = Complex { re: push.re, im: push.im }.scaled(F64(mass.turns))
+    torques[mass.body] = torques[mass.body].plus(torque)
+  }
+
+  resonant = rng.choice(modes.solve(equivalent).map(mode => mode.frequency * tau)) else 1.0
+  omega = resonant * [1.0, 1.0, 0.3, 2.0, 1e-4][rng.below(5)]
+  twists = Network(equivalent, dampings.map(tenths => F64(tenths) / 10.0), torques).twists(omega)
+  for index, expected in exact_vibration.shaft_torques(sample, dampings, pushes, omega) {
+    shaft = sample.shafts[index]
+    torque = shaft.stiffness * twists[index] * F64(sample.masses[shaft.from].turns.abs())
+    expect torque.is_near(expected, 1e-8 * expected + 1e-80)
+  }
+}
