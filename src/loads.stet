@@ -1,0 +1,116 @@
+// Works out the vibratory torque in each real shaft at a running speed, from the `torque` lines.
+import big { Integer }
+import math { tau }
+import ./complex { Complex }
+import ./referred { Referred }
+import ./train { FiringAngle, Quantity, Shaft, Torque, Train }
+import ./vibration { Network }
+
+// Loads, limits or shares that are this close for their size count as equal.
+const tolerance = 1e-6
+
+// A part of a load counts as 0 if it's below this share of its shaft's limit.
+const least_share = 1e-9
+
+// In N m. A fault in the solver has to stop the run: a NaN reaches no limit, so it would bar
+// nothing.
+pub type Load = F64 where 0.0 <= it <= F64.max_value()
+
+// There's a load for each shaft. `worst` is the shaft with the highest share of its limit, and
+// `own_part` is the part of that shaft's load that comes from the line that was asked about.
+pub data Loading { loads: List<Load>, worst: Size, own_part: Load, is_overload: Bool }
+
+// Returns the train as each `torque` line alone drives it.
+pub fn networks(train: Train, referred: Referred) -> List<Network> {
+  train.torques.map(torque => {
+    dampings = train.shafts.map(shaft => shaft.damping else panic("a driven train is damped"))
+    Network(referred, dampings, referred_torques(torque, train, referred))
+  })
+}
+
+// Returns the torque on each body. One that turns n times as fast does n times the work.
+fn referred_torques(torque: Torque, train: Train, referred: Referred) -> List<Complex> {
+  var on_body = List.filled(referred.body_count, complex.zero)
+  for index in torque.masses {
+    mass = referred.masses[index]
+    for angle in train.masses[index].cylinders {
+      phase = -tau * lag(torque.per_turn, angle)
+      pulse = Complex { re: phase.cos(), im: phase.sin() }.scaled(torque.size * mass.speed)
+      on_body[mass.body] = on_body[mass.body].plus(pulse)
+    }
+  }
+
+  on_body
+}
+
+// Returns how much of a cycle this cylinder lags by, leaving out whole cycles. It multiplies the
+// numbers as they were written, since with a high count of pulses a float would round that away.
+fn lag(per_turn: Quantity, angle: FiringAngle) -> F64 {
+  (count_digits, count_exponent) = per_turn.decimal_digits() else panic("a count is finite")
+  (angle_digits, angle_exponent) = angle.decimal_digits() else panic("an angle is finite")
+  (ten, exponent) = (Integer.from_int(10), count_exponent + angle_exponent)
+  whole_lag = ten.pow(max(exponent, 0)).mul_int(count_digits).mul_int(angle_digits)
+  cycle = ten.pow(max(-exponent, 0)).mul_int(360)
+  division = whole_lag.div_rem_floor(cycle) else panic("a cycle isn't 0")
+  division.remainder.divide_to_float(cycle) else panic("it's less than 1")
+}
+
+// Returns the loads when the reference runs at `speed` rpm. `own` is one of the `torque` lines.
+pub fn at_speed(
+  speed: F64,
+  own: Size,
+  train: Train,
+  referred: Referred,
+  driven: [Network],
+) -> Loading {
+  parts = List.filled_by(driven.size, line => {
+    parts_from(train.torques[line], driven[line], speed, train, referred)
+  })
+
+  loads = List<Load>.filled_by(train.shafts.size, shaft => math.sum_of(parts, part => part[shaft]))
+  worst = first_highest(List.filled_by(loads.size, i => share(loads[i], train.shafts[i])))
+  Loading {
+    loads,
+    worst,
+    own_part: parts[own][worst],
+    is_overload: is_overload(loads, train.shafts),
+  }
+}
+
+// Returns one line's part of each shaft's load.
+fn parts_from(
+  torque: Torque,
+  network: Network,
+  speed: F64,
+  train: Train,
+  referred: Referred,
+) -> List<F64> {
+  per_reference_turn = torque.per_turn * referred.masses[torque.masses[0]].speed.abs()
+  twists = network.twists(speed * per_reference_turn * tau / 60.0)
+  List.filled_by(twists.size, index => {
+    shaft = train.shafts[index]
+    part: Load = shaft.stiffness * referred.masses[shaft.from].speed.abs() * twists[index]
+    if reaches(part, least_share * limit_of(shaft)) { part } else { 0.0 }
+  })
+}
+
+fn is_overload(loads: [Load], shafts: [Shaft]) -> Bool {
+  for index, shaft in shafts {
+    if reaches(loads[index], limit_of(shaft)) { return true }
+  }
+
+  false
+}
+
+// Returns the load as a share of the shaft's limit.
+pub fn share(load: Load, shaft: Shaft) -> F64 { load / limit_of(shaft) }
+
+fn limit_of(shaft: Shaft) -> Quantity { shaft.limit else panic("a driven train has limits") }
+
+// Returns the position of the first value that's equal to the highest.
+pub fn first_highest(values: [F64]) -> Size {
+  highest = values.max() else panic("there's a value")
+  values.find_where(value => reaches(value, highest)) else panic("one is highest")
+}
+
+fn reaches(value: F64, mark: F64) -> Bool { value >= mark or value.is_near(mark, tolerance * mark) }
