@@ -22,7 +22,7 @@ pub fn analyze(input: [u8]) -> Analysis {
   claim if succeeds { barred.is_sorted_and_apart(result.barred) }
   claim if succeeds {
     every speed: Rpm {
-      bands = result.resonances.map(each => each.band)
+      bands = result.resonances.filter(each => each.bars()).map(each => each.band)
       barred.covers(result.barred, speed) == barred.covers(bands, speed)
         and barred.covers_just_above(result.barred, speed) == barred.covers_just_above(bands, speed)
     }
@@ -90,7 +90,7 @@ pub fn analyze(input: [u8]) -> Analysis {
     modes: found,
     strains: strain.most_strained(found, equivalent.springs),
     passed,
-    barred: barred.merge(resonances.map(each => each.band)),
+    barred: barred.merge(resonances.filter(each => each.bars()).map(each => each.band)),
     resonances,
   }
 }

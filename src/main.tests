@@ -340,3 +340,46 @@ test "a torque on masses whose speeds differ at all, even in sign, is refused" w
     expect run_command("-", input: input) == CommandResult { exit_code: 1, stderr: message }
   })
 }
+
+// Two pulses a turn meet the mode at 477.46 rpm, and one at 954.93.
+fn driven_pump(speeds: Str, lines: Str) -> Text {
+  "speed motor {speeds}\nmass motor 2\nmass pump 2\nshaft coupling motor pump 10000\n"
+    + "damping 2 coupling\nlimit 1000 coupling\n{lines}"
+}
+
+test "a harmless resonance is shown and bars nothing, but pulses always bar" with scenarios {
+  expected = """
+    Resonances, by the speed of motor
+         rpm  mode  pulses from  per turn  shaft     load (N m)  own part (N m)  of limit  bars
+      477.46     1  pump                2  -                  -               -         -  429.71 to 525.22
+      954.93     1  motor               1  coupling         500             500     50.0%  nothing
+    """
+  with_tool(() => {
+    output =
+      run_command("-", input: driven_pump("0 1500", "torque 1 40 motor\npulses pump 2")).stdout
+    expect output.contains("\n\n{expected}\n\n")
+    expect output.ends_with("with a margin of 10%\n  429.71  to  525.22  mode 1\n")
+  })
+}
+
+test "an overload that's only passed is shown, and bars nothing" with scenarios {
+  expected = """
+    Passed on the way up to 1450.00 rpm, by the speed of motor
+         rpm  mode  pulses from  per turn  shaft     load (N m)  own part (N m)  of limit
+      954.93     1  motor               1  coupling        2000            2000    200.0%
+
+    No barred speeds of motor from 1450.00 to 1500.00 rpm, with a margin of 10%.
+    """
+  with_tool(
+    () => expect_report_ending("-", driven_pump("1450 1500", "torque 1 160 motor"), expected)
+  )
+}
+
+// No running speed here would load the shaft half as much as the resonance does.
+test "a resonance outside the running range is judged at its own speed" with scenarios {
+  (speeds, barred) = each(("1000 1500", "1000.00  to  1050.43"), ("0 900", "859.43  to  900.00"))
+  with_tool(() => {
+    output = run_command("-", input: driven_pump(speeds, "torque 1 80 motor")).stdout
+    expect output.ends_with("  {barred}  mode 1\n")
+  })
+}

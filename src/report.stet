@@ -2,6 +2,7 @@
 import printf
 import unicode
 import ./analysis { Analysis }
+import ./loads { Loading }
 import ./modes { Mode }
 import ./referred { Referred }
 import ./resonance
@@ -86,33 +87,61 @@ fn mode_twists(found: Analysis, mode_number: Int, mode: Mode) -> Text {
 }
 
 fn passed_list(found: Analysis) -> Text {
-  var rows: List<List<Text>> = [resonance_headings]
+  var rows: List<List<Text>> = [resonance_headings(found.train)]
   for passed in found.passed {
-    rows.push(resonance_cells(found.train, passed.speed, passed.mode, passed.pulses))
+    rows.push(
+      resonance_cells(found.train, passed.speed, passed.mode, passed.pulses, passed.loading)
+    )
   }
 
   title = "Passed on the way up to {found.train.running.low} rpm, "
     + "by the speed of {found.train.reference_name()}"
-  section(title, rows, resonance_alignments)
+  section(title, rows, resonance_alignments(found.train))
 }
 
 fn resonance_list(found: Analysis) -> Text {
-  var rows: List<List<Text>> = [resonance_headings + ["bars"]]
+  var rows: List<List<Text>> = [resonance_headings(found.train) + ["bars"]]
   for resonance in found.resonances {
-    cells = resonance_cells(found.train, resonance.speed, resonance.mode, resonance.pulses)
-    rows.push(cells + [span(resonance.band)])
+    cells = resonance_cells(
+      found.train, resonance.speed, resonance.mode, resonance.pulses, resonance.loading,
+    )
+    rows.push(cells + [if resonance.bars() { span(resonance.band) } else { "nothing" }])
   }
 
   title = "Resonances, by the speed of {found.train.reference_name()}"
-  section(title, rows, resonance_alignments + [:left])
+  section(title, rows, resonance_alignments(found.train) + [:left])
 }
 
-// Both tables of resonances have these columns.
-const resonance_headings: List<Text> = ["rpm", "mode", "pulses from", "per turn"]
-const resonance_alignments: List<unicode.Align> = [:right, :right, :left, :right]
+// Both tables of resonances have these columns. Those about loads need a `torque` line.
+fn resonance_headings(train: Train) -> List<Text> {
+  common: List<Text> = ["rpm", "mode", "pulses from", "per turn"]
+  if train.torques.is_empty() { return common }
+  common + ["shaft", "load (N m)", "own part (N m)", "of limit"]
+}
 
-fn resonance_cells(train: Train, speed: F64, mode: Size, pulses: Pulses) -> List<Text> {
-  [speed.to_fixed(2), "{mode + 1}", source_names(train, pulses), "{pulses.per_turn}"]
+fn resonance_alignments(train: Train) -> List<unicode.Align> {
+  common: List<unicode.Align> = [:right, :right, :left, :right]
+  if train.torques.is_empty() { return common }
+  common + [:left, :right, :right, :right]
+}
+
+fn resonance_cells(
+  train: Train,
+  speed: F64,
+  mode: Size,
+  pulses: Pulses,
+  loading: Loading?,
+) -> List<Text> {
+  common: List<Text> = [
+    speed.to_fixed(2),
+    "{mode + 1}",
+    source_names(train, pulses),
+    "{pulses.per_turn}",
+  ]
+  if train.torques.is_empty() { return common }
+  known = loading else return common + ["-", "-", "-", "-"]
+  (shaft, load) = (train.shafts[known.worst], known.loads[known.worst])
+  common + [shaft.name, number(load), number(known.own_part), percent(loads.share(load, shaft))]
 }
 
 fn source_names(train: Train, pulses: Pulses) -> Text {

@@ -1,13 +1,19 @@
 // Finds the running speeds at which a machine's pulses meet a mode.
+import ./loads { Loading }
 import ./modes { Mode }
 import ./referred { Referred }
 import ./train { Margin, Pulses, Rpm, SpeedRange, Train }
+import ./vibration { Network }
 
 // `speed` is the reference's, in rpm, and `band` is the running speeds that are too near it.
-pub data Resonance { speed: F64, mode: Size, pulses: Pulses, band: SpeedRange }
+// `loading` is none if the strength of the pulses isn't known.
+pub data Resonance { speed: F64, mode: Size, pulses: Pulses, band: SpeedRange, loading: Loading? }
+
+// A resonance bars its band unless it's known to be harmless.
+pub fn Resonance.bars(self) -> Bool { @loading?.is_overload else true }
 
 // A resonance below the running range, which the train goes through on every start and stop.
-pub data Passed { speed: F64, mode: Size, pulses: Pulses }
+pub data Passed { speed: F64, mode: Size, pulses: Pulses, loading: Loading? }
 
 // The reference's speed at which these pulses have the mode's frequency.
 pub spec fn meeting_speed(mode: Mode, pulses: Pulses, referred: Referred) -> F64? {
@@ -160,8 +166,8 @@ pub proof fn lists_leave_no_gap(
   }
 }
 
-// Returns the resonances that bar some running speed, slowest first. One that's just outside the
-// running range counts if its margin reaches in.
+// Returns the resonances that are near some running speed, harmless or not, slowest first. One
+// that's just outside the running range counts if its margin reaches in.
 pub fn find(train: Train, referred: Referred, modes: [Mode]) -> List<Resonance> {
   claim misses_none(result, train, referred, modes)
   claim every resonance in result { is_real(resonance, train, referred, modes) }
@@ -169,6 +175,7 @@ pub fn find(train: Train, referred: Referred, modes: [Mode]) -> List<Resonance> 
     train.running.low <= resonance.band.low and resonance.band.high <= train.running.high
   }
 
+  driven = loads.networks(train, referred)
   var found = List<Resonance>()
   for index, mode in modes {
     // Each earlier mode has been set against all of the pulses,
@@ -194,7 +201,8 @@ pub fn find(train: Train, referred: Referred, modes: [Mode]) -> List<Resonance> 
 
       speed = resonant_speed(mode, pulses, referred)
       band = band_around(speed, train.margin, train.running) else continue
-      found.push(Resonance { speed, mode: index, pulses, band })
+      loading = loading_at(speed, pulses, train, referred, driven)
+      found.push(Resonance { speed, mode: index, pulses, band, loading })
     }
   }
 
@@ -207,6 +215,7 @@ pub fn find_passed(train: Train, referred: Referred, modes: [Mode]) -> List<Pass
   claim are_really_passed(result, train, referred, modes)
   claim if train.pulses.all_distinct(pulses => pulses) { has_no_repeats(result) }
 
+  driven = loads.networks(train, referred)
   var found = List<Passed>()
   for index, mode in modes {
     // Each earlier mode has been set against all of the pulses.
@@ -228,7 +237,10 @@ pub fn find_passed(train: Train, referred: Referred, modes: [Mode]) -> List<Pass
       }
 
       speed = resonant_speed(mode, pulses, referred)
-      if is_below_range(speed, train) { found.push(Passed { speed, mode: index, pulses }) }
+      if is_below_range(speed, train) {
+        loading = loading_at(speed, pulses, train, referred, driven)
+        found.push(Passed { speed, mode: index, pulses, loading })
+      }
     }
   }
 
@@ -240,7 +252,7 @@ pub fn modes_barring(range: SpeedRange, resonances: [Resonance]) -> List<Size> {
   claim every i in 1..result.size { result[i - 1] < result[i] }
   claim every mode: Size {
     result.has(mode) == any resonance in resonances {
-      resonance.mode == mode and any speed: Rpm {
+      resonance.mode == mode and resonance.bars() and any speed: Rpm {
         range.low <= speed <= range.high and resonance.band.low <= speed <= resonance.band.high
       }
     }
@@ -252,8 +264,9 @@ pub fn modes_barring(range: SpeedRange, resonances: [Resonance]) -> List<Size> {
     resonance.band.overlaps(range) == (shared <= range.high and shared <= resonance.band.high)
   }
 
-  var causes =
-    resonances.filter(resonance => resonance.band.overlaps(range)).map(resonance => resonance.mode)
+  var causes = resonances
+    .filter(resonance => resonance.bars() and resonance.band.overlaps(range))
+    .map(resonance => resonance.mode)
   causes.sort()
   causes.dedup()
   causes
@@ -263,6 +276,16 @@ pub fn modes_barring(range: SpeedRange, resonances: [Resonance]) -> List<Size> {
 fn resonant_speed(mode: Mode, pulses: Pulses, referred: Referred) -> F64 {
   per_reference_turn = pulses.per_turn * referred.masses[pulses.mass].speed.abs()
   60.0 * mode.frequency / per_reference_turn
+}
+
+fn loading_at(
+  speed: F64,
+  pulses: Pulses,
+  train: Train,
+  referred: Referred,
+  driven: [Network],
+) -> Loading? {
+  loads.at_speed(speed, try pulses.torque, train, referred, driven)
 }
 
 fn is_below_range(speed: F64, train: Train) -> Bool {
