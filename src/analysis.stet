@@ -3,11 +3,11 @@ import ./barred
 import ./modes { Mode }
 import ./parse
 import ./referred { Referred }
-import ./resonance { Passed, Resonance }
+import ./resonance { Passed, Peak, Resonance }
 import ./strain { Strain }
 import ./train { Rpm, SpeedRange, Train }
 
-// There's a Strain for each mode.
+// There's a Strain for each mode, and a Peak for each shaft if any of `resonances` has loads.
 pub data Analysis {
   train: Train,
   referred: Referred,
@@ -15,6 +15,7 @@ pub data Analysis {
   strains: List<Strain>,
   passed: List<Passed>,
   resonances: List<Resonance>,
+  peaks: List<Peak>,
   barred: List<SpeedRange>,
 }
 
@@ -90,6 +91,7 @@ pub fn analyze(input: [u8]) -> Analysis {
     modes: found,
     strains: strain.most_strained(found, equivalent.springs),
     passed,
+    peaks: resonance.highest_loads(resonances, entered.shafts.size),
     barred: barred.merge(resonances.filter(each => each.bars()).map(each => each.band)),
     resonances,
   }

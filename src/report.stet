@@ -25,6 +25,7 @@ pub fn write(found: Analysis, with_shapes: Bool) -> Text {
 
   if not found.passed.is_empty() { sections.push(passed_list(found)) }
   if not found.resonances.is_empty() { sections.push(resonance_list(found)) }
+  if not found.peaks.is_empty() { sections.push(peak_list(found)) }
   sections.push(barred_list(found))
   sections.join("\n")
 }
@@ -147,6 +148,17 @@ fn resonance_cells(
 fn source_names(train: Train, pulses: Pulses) -> Text {
   torque = pulses.torque else return train.masses[pulses.mass].name
   train.torques[torque].masses.map(mass => train.masses[mass].name).join("+")
+}
+
+fn peak_list(found: Analysis) -> Text {
+  var rows: List<List<Text>> = [["shaft", "load (N m)", "of limit", "rpm"]]
+  for index, peak in found.peaks {
+    shaft = found.train.shafts[index]
+    share = loads.share(peak.load, shaft)
+    rows.push([shaft.name, number(peak.load), percent(share), peak.speed.to_fixed(2)])
+  }
+
+  section("Highest loads at those resonances", rows, [:left, :right, :right, :right])
 }
 
 fn barred_list(found: Analysis) -> Text {

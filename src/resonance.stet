@@ -1,5 +1,5 @@
 // Finds the running speeds at which a machine's pulses meet a mode.
-import ./loads { Loading }
+import ./loads { Load, Loading }
 import ./modes { Mode }
 import ./referred { Referred }
 import ./train { Margin, Pulses, Rpm, SpeedRange, Train }
@@ -14,6 +14,9 @@ pub fn Resonance.bars(self) -> Bool { @loading?.is_overload else true }
 
 // A resonance below the running range, which the train goes through on every start and stop.
 pub data Passed { speed: F64, mode: Size, pulses: Pulses, loading: Loading? }
+
+// A shaft's highest load, and the speed of the resonance at which it has it.
+pub data Peak { load: Load, speed: F64 }
 
 // The reference's speed at which these pulses have the mode's frequency.
 pub spec fn meeting_speed(mode: Mode, pulses: Pulses, referred: Referred) -> F64? {
@@ -270,6 +273,20 @@ pub fn modes_barring(range: SpeedRange, resonances: [Resonance]) -> List<Size> {
   causes.sort()
   causes.dedup()
   causes
+}
+
+// Returns a Peak for each shaft, or none at all if no resonance has loads. The resonances come
+// slowest first, so the slowest wins a tie.
+pub fn highest_loads(resonances: [Resonance], shaft_count: Size) -> List<Peak> {
+  if resonances.all(resonance => resonance.loading is none) { return [] }
+  List.filled_by(shaft_count, shaft => {
+    candidates = resonances.filter_map(resonance => {
+      loading = try resonance.loading
+      Peak { load: loading.loads[shaft], speed: resonance.speed }
+    })
+
+    candidates[loads.first_highest(candidates.map(peak => F64(peak.load)))]
+  })
 }
 
 // Returns the reference's speed, in rpm, at which these pulses have the mode's frequency.
