@@ -662,3 +662,31 @@ test "a load that's just at its limit bars" with scenarios {
     """
   with_tool(() => expect_report_ending("-", input, expected))
 }
+
+test "loads don't overflow at any corner of the values that a file allows" {
+  ends = ["1e-30", "1e30"]
+  (inertia, stiffness, size, limit) = (each(ends), each(ends), each(ends), each(ends))
+
+  // The gear has no inertia, and turns 9e18 times as fast as the rest, or as slowly.
+  mesh = each("mesh c 1 gear 9000000000000000000", "mesh c 9000000000000000000 gear 1")
+  input = "mass a {inertia}\nmass b {each(ends)}\nmass c 0\nmass gear 0\n{mesh}\n"
+    + "shaft s a b {stiffness}\nshaft t b c {each(ends)}\ndamping 0.1 s t\nlimit {limit} s t\n"
+    + "torque 1e-30 {size} gear\ntorque 1e30 {size} gear\ntorque 1e30 {size} a\ntorque 1 {size} a\n"
+    + "margin 99.99999999999999\nspeed a 0 90000000000000000"
+  found = analysis.analyze(input)
+  text = report.write(found, with_shapes: false)
+  expect found.peaks.size == 2 and not text.contains("inf") and not text.contains("NaN")
+}
+
+const loaded_pumpset: [u8] = embed "../examples/loaded_pumpset.txt"
+
+test "a damaged file with torques is refused or reported on, and never crashes" (
+  position: u16,
+  new_byte: u8?,
+) {
+  var input = copy loaded_pumpset
+  index = Int(position) % input.size
+  if new_byte is some(byte) { input[index] = byte } else { input.truncate(index) }
+  found = analysis.analyze(input) catch _ { return }
+  expect report.write(found, with_shapes: true).ends_with("\n")
+}

@@ -2,6 +2,7 @@
 // none of the program's own steps to work out what it should say.
 import math { tau }
 import random
+import ./exact_vibration { Push }
 import ./samples { Sample }
 
 // Six significant digits are printed, and a check may combine a few such numbers.
@@ -165,9 +166,13 @@ test "all resonances up to top speed are printed, and just the slow ones as pass
 test "each barred range spans its resonances, and names just their modes" (seed: Int) {
   sample = samples.sample(seed, decades: each(0.0, 1.0, 4.0), gear_loops: each(0, 1))
   printed = print_sample(sample, seed)
-  resonances = printed.rows("Resonances")
-  ranges = printed.lines("Barred speeds of m{printed.reference} ")
-  expect ranges.is_empty() == printed.text.contains("No barred speeds")
+  printed.expect_ranges_to_span(printed.rows("Resonances"))
+}
+
+// `resonances` are the rows that bar, without any columns about loads.
+fn Printout.expect_ranges_to_span(self, resonances: [List<Text>]) {
+  ranges = @lines("Barred speeds of m{@reference} ")
+  expect ranges.is_empty() == @text.contains("No barred speeds")
   var spanned = 0
   for i, range in ranges {
     (low, high) = (value(range[0]), value(range[2]))
@@ -182,7 +187,7 @@ test "each barred range spans its resonances, and names just their modes" (seed:
     }
 
     expect reached == high
-    numbers = List.filled_by(printed.frequencies().size, mode => "{mode + 1}")
+    numbers = List.filled_by(@frequencies().size, mode => "{mode + 1}")
     expect range[4..] == numbers.filter(number => inside.any(row => row[1] == number))
     expect range[3] == if range.size == 5 { "mode" } else { "modes" }
     spanned += inside.size
@@ -254,4 +259,77 @@ test "the printed twists, torques and shares are those of the real shafts" (seed
 
     expect mode[2].starts_with("s")
   }
+}
+
+// Returns each source's part of each shaft's load at this speed, for 1 N m and 2% damping.
+fn Printout.exact_parts(self, rpm: F64) -> List<List<F64>> {
+  @sources.map(source => {
+    omega = rpm * @speed(source.mass).abs() * source.per_turn * tau / 60.0
+    push = Push { mass: source.mass, re: 1.0, im: 0.0 }
+    exact_vibration.shaft_torques(@sample, @sample.shafts.map(_ => 20), [push], omega)
+  })
+}
+
+// Only the frequencies are the program's own, since the printed ones are too rough at a resonance.
+test "the printed loads are the train's own, and just the overloads bar" (seed: Int) {
+  sample = samples.sample(seed, decades: each(0.0, 1.0), gear_loops: 0)
+  var rng = random.stream(seed, 1)
+  reference = rng.below(sample.masses.size)
+  sources = List.filled_by(2, i => Source {
+    mass: rng.below(sample.masses.size),
+    per_turn: F64(i + 1) / 64.0,
+  })
+
+  limits = sample.shafts.map(_ => 1.0 + 20.0 * rng.float())
+  var input = "{sample.text}speed m{reference} 300 1200\n"
+  for source in sources { input.add("torque {source.per_turn} 1 m{source.mass}\n") }
+  for i, limit in limits { input.add("damping 2 s{i}\nlimit {limit} s{i}\n") }
+  found = analysis.analyze(input)
+  text = write(found, with_shapes: false)
+  printed = Printout { sample, reference, sources, margin: 10.0, low: 300.0, high: 1200.0, text }
+
+  // These are the speed and the loads of each row of the Resonances table.
+  var listed = List<(F64, List<F64>)>()
+  for i, mode in found.modes {
+    for own, source in sources {
+      rpm = 60.0 * mode.frequency / (source.per_turn * printed.speed(source.mass).abs())
+      cause: List<Text> = ["{i + 1}", "m{source.mass}", "{source.per_turn}"]
+      passed = printed.rows("Passed").filter(row => row[1..4] == cause)
+      near = printed.rows("Resonances").filter(row => row[1..4] == cause)
+      expect passed.size == if rpm < 300.0 { 1 } else { 0 }
+      expect near.size == if 1.1 * rpm > 299.99 and 0.9 * rpm < 1200.01 { 1 } else { 0 }
+      if passed.is_empty() and near.is_empty() { continue }
+
+      parts = printed.exact_parts(rpm)
+      carried = List.filled_by(limits.size, shaft => math.sum_of(parts, part => part[shaft]))
+      highest = List.filled_by(limits.size, shaft => carried[shaft] / limits[shaft]).max() else 0.0
+      for row in passed + near {
+        shaft = row[4][1..].to_int() else panic("it names a shaft")
+        expect is_close(value(row[5]), highest * limits[shaft], slack: 1e-7)
+        expect is_close(value(row[5]), carried[shaft], slack: 1e-7)
+        expect is_close(value(row[6]), parts[own][shaft], slack: 1e-7)
+        expect is_close(value(row[7]), 100.0 * highest, slack: 0.05)
+      }
+
+      for row in near {
+        expect (row[8] != "nothing") == (highest >= 0.999999)
+        listed.push((rpm, carried))
+      }
+    }
+  }
+
+  peaks = printed.rows("Highest loads")
+  expect peaks.size == if listed.is_empty() { 0 } else { limits.size }
+  for shaft, row in peaks {
+    highest = listed.map(((_, carried)) => carried[shaft]).max() else 0.0
+    expect row[0] == "s{shaft}" and is_close(value(row[1]), highest, slack: 1e-7)
+    expect is_close(value(row[2]), 100.0 * highest / limits[shaft], slack: 0.05)
+    expect listed.any(((rpm, carried)) => {
+      is_close(value(row[3]), rpm, slack: 0.005) and is_close(carried[shaft], highest, slack: 1e-7)
+    })
+  }
+
+  printed.expect_ranges_to_span(
+    printed.rows("Resonances").filter(row => row[8] != "nothing").map(row => row[..4] + row[8..])
+  )
 }
