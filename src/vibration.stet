@@ -66,6 +66,10 @@ pub fn Network.new(referred: Referred, dampings: [Damping], torques: [Complex]) 
   }
 }
 
+// A driven body only waits for those that have up to this many more neighbors. Otherwise a hub
+// would come out before hundreds of driven branches, and leave a link between every two of them.
+const max_extra_neighbors = 12
+
 // Returns the bodies in order, and the neighbors that each has when it comes out. Taking the one
 // with the fewest keeps the work in proportion to the size of a chain or a tree.
 fn removal_order(referred: Referred, torques: [Complex]) -> (List<Size>, List<Set<Size>>) {
@@ -77,7 +81,8 @@ fn removal_order(referred: Referred, torques: [Complex]) -> (List<Size>, List<Se
   }
 
   var left = List<Size>.filled_by(referred.body_count, body => body), order = List<Size>()
-  while left.find_min_by(body => (torques[body] != zero, neighbors[body].size)) is some(next) {
+  waits = torques.map(torque => if torque == zero { 0 } else { max_extra_neighbors })
+  while left.find_min_by(body => neighbors[body].size + waits[body]) is some(next) {
     body = left.remove(next)
     around = neighbors[body].keys()
     for neighbor in around {

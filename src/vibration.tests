@@ -32,6 +32,20 @@ test "a tree has no more links than shafts, wherever one torque acts" {
   expect Network(referred_to("m0", text), List<Damping>.filled(39, 2.0), torques).links.size == 39
 }
 
+test "a hub with many driven branches stays quick, and its twists exact" {
+  var text = "mass hub 0\n", torques = List.filled(101, Complex { re: 1.0 })
+  torques[0] = zero
+
+  // The heavy branch holds the others all but still, so it takes nearly all of their torque.
+  text.add("mass heavy 1e30\nshaft anchor hub heavy 1\n")
+  for i in 0..99 { text.add("mass m{i} 1e-30\nshaft s{i} hub m{i} 1\n") }
+  network = Network(referred_to("hub", text), List<Damping>.filled(100, 25.0), torques)
+  expect network.links.size < 200
+  for index, twist in network.twists(1.0) {
+    expect (twist * F64(1).hypot(0.5)).is_near(if index == 0 { 99.0 } else { 1.0 }, 1e-10)
+  }
+}
+
 test "each shaft's twist is the exact one, however small it is beside the rest" (seed: Int) {
   sample = samples.sample(seed, decades: each(1.0, 28.0), gear_loops: each(0, 1))
   equivalent = referred_to("m0", sample.text)
