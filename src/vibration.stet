@@ -115,6 +115,7 @@ pub fn Network.twists(self, omega: F64) -> List<F64> {
     correction = @respond(omega, errors)
     add_each(edit motion.accelerations, correction.accelerations)
     add_each(edit motion.twists, correction.twists)
+    @close_loops(edit motion.twists)
   }
 
   @spring_links.map(found => if found is some(link) {
@@ -126,6 +127,22 @@ pub fn Network.twists(self, omega: F64) -> List<F64> {
 
 fn add_each(edit xs: [Complex], ys: [Complex]) {
   for i, y in ys { xs[i] = xs[i].plus(y) }
+}
+
+// The twists around a loop add up to 0. A correction that all but cancels them can spoil that by
+// its rounding, and Newton's law wouldn't show it. So this measures each body's twists from its
+// least.
+fn Network.close_loops(self, edit twists: [Complex]) {
+  for body in reverse 0..@inertias.size - 1 {
+    (start, end) = (@first_links[body], @first_links[body + 1])
+    least = start
+      + (twists[start..end].find_min_by(twist => twist.rough_size())
+        else panic("the train is in one piece"))
+    @for_each_triangle(body, (a, b, across) => {
+      if a == least { twists[b] = twists[a].plus(twists[across]) }
+      if b == least { twists[a] = twists[b].minus(twists[across]) }
+    })
+  }
 }
 
 // Damping keeps every divisor here away from 0, even right at a resonance.

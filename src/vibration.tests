@@ -46,6 +46,32 @@ test "a hub with many driven branches stays quick, and its twists exact" {
   }
 }
 
+// c barely moves against a, so b twists as far against one as against the other.
+test "twists add up around a loop, even where they're 1e36 times less than the next shaft's" {
+  text = """
+    mass a 1468952.9740429798
+    mass b 0
+    mass c 0
+    mass d 0
+    shaft s0 a b 1.2626034071967532e+23
+    shaft s1 b c 3964483.0142464093
+    shaft s2 a d 5.998849708508799e-8
+    shaft s3 a c 1127043908713263700
+    shaft s4 a d 1494110320286258.8
+    shaft s5 c b 0.000010190854512236309
+    shaft s6 a b 5278290.444053828
+    shaft s7 d b 1.9915785791880185e-14
+    """
+  dampings: List<Damping> = [25.0, 25.0, 2.0, 0.1, 0.1, 25.0, 0.1, 25.0]
+  torque = Complex { re: 0.13204384527386293, im: 0.4636770266220025 }.plus(Complex {
+    re: 0.836729179070772,
+    im: 0.05276122051059329,
+  })
+
+  twists = Network(referred_to("a", text), dampings, [zero, zero, zero, torque]).twists(0.0001)
+  expect twists[1].is_near(twists[0], 1e-10 * twists[0])
+}
+
 test "each shaft's twist is the exact one, however small it is beside the rest" (seed: Int) {
   sample = samples.sample(seed, decades: each(1.0, 28.0), gear_loops: each(0, 1))
   equivalent = referred_to("m0", sample.text)
