@@ -23,9 +23,10 @@ pub fn analyze(input: [u8]) -> Analysis {
   claim if succeeds { barred.is_sorted_and_apart(result.barred) }
   claim if succeeds {
     every speed: Rpm {
-      bands = result.resonances.filter(each => each.bars()).map(each => each.band)
-      barred.covers(result.barred, speed) == barred.covers(bands, speed)
-        and barred.covers_just_above(result.barred, speed) == barred.covers_just_above(bands, speed)
+      barring = result.resonances.filter(each => each.bars()).map(each => each.band)
+      barred.covers(result.barred, speed) == barred.covers(barring, speed)
+        and barred.covers_just_above(result.barred, speed)
+          == barred.covers_just_above(barring, speed)
     }
   }
 
@@ -53,15 +54,37 @@ pub fn analyze(input: [u8]) -> Analysis {
   claim if succeeds {
     every each in result.resonances {
       resonance.is_real(each, result.train, result.referred, result.modes)
+        and resonance.is_judged(each, result.train, result.referred, result.modes)
     }
   }
 
-  // Whatever resonances are listed, a speed is barred just when some pulses are near some mode.
+  // Whatever resonances are listed, a speed is barred just when some pulses are near some mode,
+  // and aren't harmless there.
   claim if succeeds {
     every speed: Rpm {
       barred.covers(result.barred, speed) == any mode in result.modes {
         any pulses in result.train.pulses {
           resonance.is_too_near(speed, mode, pulses, result.train, result.referred)
+            and not resonance.is_harmless(mode, pulses, result.train, result.referred)
+        }
+      }
+    }
+  }
+
+  // No speed is left clear beside a resonance that takes a shaft to its limit, or one of unknown
+  // strength.
+  claim if succeeds {
+    every each in result.resonances {
+      is_unsafe = each.pulses.torque is none or any index, shaft in result.train.shafts {
+        each.loading is some(loading)
+          and loading.loads.get(index) is some(load)
+          and shaft.limit is some(limit)
+          and load >= limit
+      }
+
+      every speed: Rpm {
+        if is_unsafe and each.band.low <= speed <= each.band.high {
+          barred.covers(result.barred, speed)
         }
       }
     }
@@ -85,6 +108,8 @@ pub fn analyze(input: [u8]) -> Analysis {
   resonances = resonance.find(entered, equivalent, found)
   passed = resonance.find_passed(entered, equivalent, found)
   proof resonance.lists_leave_no_gap(passed, resonances, entered, equivalent, found)
+  bands = resonances.filter(each => each.bars()).map(each => each.band)
+  proof resonance.bands_bar_just_the_harmful(bands, resonances, entered, equivalent, found)
   Analysis {
     train: entered,
     referred: equivalent,
@@ -92,7 +117,7 @@ pub fn analyze(input: [u8]) -> Analysis {
     strains: strain.most_strained(found, equivalent.springs),
     passed,
     peaks: resonance.highest_loads(resonances, entered.shafts.size),
-    barred: barred.merge(resonances.filter(each => each.bars()).map(each => each.band)),
+    barred: barred.merge(bands),
     resonances,
   }
 }

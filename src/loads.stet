@@ -20,6 +20,15 @@ pub type Load = F64 where 0.0 <= it <= F64.max_value()
 // `own_part` is the part of that shaft's load that comes from the line that was asked about.
 pub data Loading { loads: List<Load>, worst: Size, own_part: Load, is_overload: Bool }
 
+// Some shaft's load is at or above its limit, or agrees with it to one part in a million.
+pub spec fn overloads(loads: [Load], shafts: [Shaft]) -> Bool {
+  any index, shaft in shafts {
+    loads.get(index) is some(load)
+      and shaft.limit is some(limit)
+      and (load >= limit or load.is_near(limit, 1e-6 * limit))
+  }
+}
+
 // Returns the train as each `torque` line alone drives it.
 pub fn networks(train: Train, referred: Referred) -> List<Network> {
   train.torques.map(torque => {
@@ -63,6 +72,9 @@ pub fn at_speed(
   referred: Referred,
   driven: [Network],
 ) -> Loading {
+  claim result.loads.size == train.shafts.size
+  claim result.is_overload == overloads(result.loads, train.shafts)
+
   parts = List.filled_by(driven.size, line => {
     parts_from(train.torques[line], driven[line], speed, train, referred)
   })
@@ -95,6 +107,8 @@ fn parts_from(
 }
 
 fn is_overload(loads: [Load], shafts: [Shaft]) -> Bool {
+  claim result == overloads(loads, shafts)
+
   for index, shaft in shafts {
     if reaches(loads[index], limit_of(shaft)) { return true }
   }

@@ -1,4 +1,5 @@
 // Finds the running speeds at which a machine's pulses meet a mode.
+import ./barred
 import ./loads { Load, Loading }
 import ./modes { Mode }
 import ./referred { Referred }
@@ -45,6 +46,40 @@ pub spec fn is_too_near(
     and is_within_margin(speed, resonant, train.margin)
 }
 
+// The loads at the very speed where these pulses meet the mode, if their strength is known.
+pub spec fn meeting_loads(
+  mode: Mode,
+  pulses: Pulses,
+  train: Train,
+  referred: Referred,
+) -> Loading? {
+  fresh_loading(try meeting_speed(mode, pulses, referred), pulses, train, referred)
+}
+
+// This is only for claims. It's too slow for the program, which shares the networks among its rows.
+fn fresh_loading(speed: F64, pulses: Pulses, train: Train, referred: Referred) -> Loading? {
+  loading_at(speed, pulses, train, referred, loads.networks(train, referred))
+}
+
+// Says that these pulses come from a `torque` line, and overload no shaft where they meet the mode.
+pub spec fn is_harmless(mode: Mode, pulses: Pulses, train: Train, referred: Referred) -> Bool {
+  pulses.torque is not none
+    and meeting_loads(mode, pulses, train, referred) is some(loading)
+    and not loads.overloads(loading.loads, train.shafts)
+}
+
+// It has the loads at its own speed, and bars just if it isn't harmless.
+pub spec fn is_judged(
+  resonance: Resonance,
+  train: Train,
+  referred: Referred,
+  modes: [Mode],
+) -> Bool {
+  modes.get(resonance.mode) is some(mode)
+    and identical(resonance.loading, meeting_loads(mode, resonance.pulses, train, referred))
+    and resonance.bars() == not is_harmless(mode, resonance.pulses, train, referred)
+}
+
 // Every mode is set against every pulse rate. Each speed that's too near is in a band that names
 // that mode and those pulses.
 pub spec fn misses_none(
@@ -68,7 +103,8 @@ pub spec fn misses_none(
   }
 }
 
-// It names one of the modes and one of the pulse rates, and bars just the speeds that they should.
+// It names one of the modes and one of the pulse rates, and its band is just the speeds too near
+// them.
 pub spec fn is_real(resonance: Resonance, train: Train, referred: Referred, modes: [Mode]) -> Bool {
   resonance.mode < modes.size and train.pulses.has(resonance.pulses) and every speed: Rpm {
     (resonance.band.low <= speed <= resonance.band.high)
@@ -101,7 +137,8 @@ pub spec fn misses_none_passed(
   }
 }
 
-// Each names one of the modes and one of the pulse rates, and has the speed at which they meet.
+// Each names one of the modes and one of the pulse rates, and has the speed and loads where they
+// meet.
 pub spec fn are_really_passed(
   found: [Passed],
   train: Train,
@@ -113,6 +150,10 @@ pub spec fn are_really_passed(
       and train.pulses.has(passed.pulses)
       and meeting_speed(modes[passed.mode], passed.pulses, referred) is some(speed)
       and identical(passed.speed, speed)
+      and identical(
+        passed.loading,
+        meeting_loads(modes[passed.mode], passed.pulses, train, referred),
+      )
       and is_passed(speed, train)
   }
 }
@@ -169,11 +210,40 @@ pub proof fn lists_leave_no_gap(
   }
 }
 
+pub proof fn bands_bar_just_the_harmful(
+  bands: [SpeedRange],
+  found: [Resonance],
+  train: Train,
+  referred: Referred,
+  modes: [Mode],
+) {
+  require bands == found.filter(each => each.bars()).map(each => each.band)
+  require misses_none(found, train, referred, modes)
+  require every each in found {
+    is_real(each, train, referred, modes) and is_judged(each, train, referred, modes)
+  }
+
+  claim every speed: Rpm {
+    barred.covers(bands, speed) == any mode in modes {
+      any pulses in train.pulses {
+        is_too_near(speed, mode, pulses, train, referred)
+          and not is_harmless(mode, pulses, train, referred)
+      }
+    }
+  }
+
+  prove every speed: Rpm {
+    barred.covers(bands, speed)
+      == any each in found { each.bars() and each.band.low <= speed <= each.band.high }
+  }
+}
+
 // Returns the resonances that are near some running speed, harmless or not, slowest first. One
 // that's just outside the running range counts if its margin reaches in.
 pub fn find(train: Train, referred: Referred, modes: [Mode]) -> List<Resonance> {
   claim misses_none(result, train, referred, modes)
   claim every resonance in result { is_real(resonance, train, referred, modes) }
+  claim every resonance in result { is_judged(resonance, train, referred, modes) }
   claim every resonance in result {
     train.running.low <= resonance.band.low and resonance.band.high <= train.running.high
   }
@@ -184,10 +254,12 @@ pub fn find(train: Train, referred: Referred, modes: [Mode]) -> List<Resonance> 
     // Each earlier mode has been set against all of the pulses,
     invariant misses_none(found, train, referred, modes[..index])
     invariant every resonance in found { is_real(resonance, train, referred, modes) }
+    invariant every resonance in found { is_judged(resonance, train, referred, modes) }
 
     for at, pulses in train.pulses {
       invariant misses_none(found, train, referred, modes[..index])
       invariant every resonance in found { is_real(resonance, train, referred, modes) }
+      invariant every resonance in found { is_judged(resonance, train, referred, modes) }
 
       // and this mode against the earlier ones.
       invariant every done in train.pulses[..at] {
