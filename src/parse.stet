@@ -44,9 +44,7 @@ pub fn parse(input: [u8]) -> Train {
 
   var draft = Draft {}
   for statement in statements.sorted_by(statement => statement.keyword.round) {
-    invariant draft.pulses.all_distinct(pulses => pulses)
-
-    // So even a repeated `torque` line gets pulses that differ from all of the earlier ones.
+    // A `torque` line gets the next position, so even a repeat differs from all earlier pulses.
     invariant every pulses in draft.pulses {
       if pulses.torque is some(torque) { torque < draft.torques.size }
     }

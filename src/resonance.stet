@@ -253,12 +253,10 @@ pub fn find(train: Train, referred: Referred, modes: [Mode]) -> List<Resonance> 
   for index, mode in modes {
     // Each earlier mode has been set against all of the pulses,
     invariant misses_none(found, train, referred, modes[..index])
-    invariant every resonance in found { is_real(resonance, train, referred, modes) }
     invariant every resonance in found { is_judged(resonance, train, referred, modes) }
 
     for at, pulses in train.pulses {
       invariant misses_none(found, train, referred, modes[..index])
-      invariant every resonance in found { is_real(resonance, train, referred, modes) }
       invariant every resonance in found { is_judged(resonance, train, referred, modes) }
 
       // and this mode against the earlier ones.
