@@ -1,7 +1,7 @@
 # Notes
 
 ## Open questions about the spec
-- Does a part that counts as 0 still add to its shaft's load? It's taken not to, so two parts of 0.6 billionths of the limit make a load of 0. That can't change what's barred, short of a thousand such lines on a shaft that's all but at its limit.
+- Does a part that counts as 0 still add to its shaft's load? It's taken not to, so two parts of 0.6 billionths of the limit make a load of 0. The other reading would add less than a billionth of the limit for each line.
 
 ## Rules that must always hold
 1. Gear ratios are exact. A loop of gears that conflicts, however slightly, is refused, and one that agrees is accepted.
@@ -20,7 +20,7 @@
 - A barred range includes both ends. They're rounded outward to 0.01 rpm, and cut off at the running range. For a very slow machine, refer the train to a faster shaft.
 - A resonance just outside the running range is listed under Resonances if its margin reaches in.
 - A resonance is passed if its own speed, before any rounding, is below the low speed. So one at 954.9297 rpm is passed on the way up to 954.93, though the two print alike. Above 7e13 rpm, where a float can't tell hundredths apart, one at the low speed also counts as passed if rounding puts its whole margin below the range.
-- Both tables of resonances come slowest first. Ties go by mode, and then by the order of the `pulses` and `torque` lines in the file.
+- Both tables of resonances come slowest first. Ties go by mode, and then by the order of the `pulses` and `torque` lines in the file. With a `torque` line, speeds that agree to one part in 10¹² tie. Without one, they have to be the same float, so rounding can part a tie.
 - Lines end in LF or CR LF. A comment that goes on past any other line break, or any control character but a tab, is refused, since it could hide a statement.
 - A pulse count that `pulses` gives twice for one mass counts once. A `torque` line with the same count has its own rows.
 - `fires`, `damping` and `limit` lines are checked even in a file with no `torque` line, where they change nothing. Two cylinders may fire at the same angle.

@@ -115,3 +115,20 @@ test "a shaft's highest load is at the slowest of the resonances that tie, and n
     Peak { load: 0.0, speed: 2.0 },
   ]
 }
+
+test "with a torque line, rounding doesn't part a tie between gears" {
+  input = "speed a 200 900\nmass a 1\nmass b 1\nmass c 1\nshaft s a b 1e4\nmesh b 7 c 25\n"
+    + "torque 7 1 a\ntorque 25 1 c\npulses b 7\ndamping 2 s\nlimit 9 s"
+  found = analysis.analyze(input)
+  expect found.passed.map(row => row.pulses.mass) == [0, 2, 1]
+  expect found.resonances.map(row => row.pulses.mass) == [0, 2, 1]
+}
+
+test "with a torque line, rounding doesn't part a tie between modes an octave apart" {
+  stiffness = each(1e4, 3e4, 7e4)
+  branches =
+    ["b", "c", "d"].map(name => "mass {name} 1\nshaft {name} a {name} {stiffness}\n").join("")
+  input =
+    "speed a 0 9000\nmass a 1\n{branches}torque 2 1 a\ntorque 1 1 b\ndamping 2 b c d\nlimit 9 b c d"
+  expect analysis.analyze(input).resonances.map(row => row.mode) == [0, 1, 0, 1, 2, 2]
+}
