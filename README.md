@@ -1,6 +1,6 @@
 # Drivetrain Resonance Finder
 
-A command that finds the twisting vibration modes of a branched, geared drivetrain, and lists the running speeds to avoid. It refers everything to one shaft, solves for frequencies and mode shapes, and finds where each machine's pulses meet them.
+A command that finds the twisting vibration modes of a branched, geared drivetrain, and lists the running speeds to avoid. It refers everything to one shaft, solves for frequencies and mode shapes, and finds where each machine's pulses meet them. If you know how strong the pulses are, it bars only the resonances that overload a shaft.
 
     stet build -o tmp/resonance
     tmp/resonance examples/pumpset.txt
@@ -37,9 +37,9 @@ The report for [the example](examples/pumpset.txt) begins with the referred mass
 
 "Strains most" names the shaft with the largest share of the mode's strain energy, among the shafts as they're entered. It isn't stress, so that needn't be the shaft that breaks first. A shaft that's entered in pieces is judged piece by piece: one with 60% of the energy, entered as two halves, loses to one with 40%.
 
-The strength of a pulse isn't known, so every pulse bars its speeds, however little its machine moves in the mode.
+The strength of `pulses` isn't known, so they always bar their speeds, however little their machine moves in the mode. Where you know it, write `torque` lines in their place (see [Loads](#loads)).
 
-`--shapes` adds each mode's shape, with each shaft's twist and torque. A shape is scaled so that its largest referred angle is 1 rad. How far the train really swings depends on damping and on the strength of the pulses, which aren't modeled. Where modes are only a few parts in a million apart, the last digits of their twists and torques may be rounding.
+`--shapes` adds each mode's shape, with each shaft's twist and torque. A shape is scaled so that its largest referred angle is 1 rad. How far the train really swings depends on damping and on the strength of the pulses, which a shape leaves out. Where modes are only a few parts in a million apart, the last digits of their twists and torques may be rounding.
 
 Give `-` to read standard input. The exit code is 0 for a report, 1 if the train is refused, 2 for a wrong command line or a file that can't be read, and 3 if the report can't be written. **Exit code 0 means that there's a report, and never that the speeds are safe.**
 
@@ -53,23 +53,59 @@ Write one statement on each line, in any order. A name is one word, and `#` begi
 | `shaft NAME MASS MASS STIFFNESS` | A shaft or a coupling between two masses, in N m/rad. |
 | `mesh MASS TEETH MASS TEETH` | Two gears in mesh, which turn opposite ways. End the line with `internal` if they turn the same way, as a ring gear and its pinion do. |
 | `pulses MASS PER_TURN...` | How many pulses a machine makes in one of its own turns, such as `2` or `0.5`. List each harmonic that matters. |
+| `torque PER_TURN SIZE MASS...` | Pulses of known strength. Each cylinder on each of these masses gets a sinusoidal torque with an amplitude of SIZE N m. The masses must have the same speed ratio, sign included. Every line counts, even a repeat. |
+| `fires MASS DEGREES...` | The firing angle of each cylinder on a mass, from 0 to 720. A cylinder lags in phase by PER_TURN × DEGREES. Without this line, a mass has one cylinder, at 0. |
+| `damping PERCENT SHAFT...` | These shafts' damping, from 0.1 to 25 percent of critical. In vibration, a stiffness k acts as k × (1 + 2i × PERCENT/100). Modes and resonant speeds stay undamped. |
+| `limit TORQUE SHAFT...` | The vibratory torque that each of these shafts may carry, in N m. |
 | `speed MASS LOW HIGH` | The mass that everything is referred to, and its running range in rpm. This line is required. |
 | `margin PERCENT` | How far to keep from a resonant speed, on each side. It's 10% unless the file sets another. |
 
 Enter each part's own values, not referred ones. The train has to be in one piece. It may have loops, if their ratios agree in size and direction. Since direction counts, mark a belt, a chain or a pair of bevel gears as `internal` if it keeps the direction.
 
-A file with no pulses is accepted, so that you can see the modes first. Its report ends by saying that no speeds were checked.
+In a file with a `torque` line, every shaft needs one damping and one limit. PER_TURN, SIZE and TORQUE run from 1e-30 to 1e30.
 
-A file needn't mark its end. One that's cut short is taken as whole if what's left makes a train, and any pulses that it lost bar nothing.
+A file with no `pulses` or `torque` lines is accepted, so that you can see the modes first. Its report ends by saying that no speeds were checked.
 
-There's no limit on the number of masses, but the time grows as its cube: 300 take half a second, and 1,000 about 25 seconds.
+A file needn't mark its end. One that's cut short is taken as whole if what's left makes a train, and any pulses that it lost bar nothing and add no load.
+
+There's no limit on the number of masses, but the time grows as its cube: 300 take half a second, and 1,000 about 25 seconds. With 24 `torque` lines, a chain of 300 takes half a second for 100 resonances, and 5 seconds for all 7,176. A chain of 1,000 takes 70 seconds for all of its 23,976.
+
+## Loads
+
+The report for [the example with known torques](examples/loaded_pumpset.txt) ends:
+
+    Resonances, by the speed of engine
+          rpm  mode  pulses from  per turn  shaft       load (N m)  own part (N m)  of limit  bars
+       568.60     2  engine              4  fan_shaft      260.186         8.87219     37.2%  nothing
+       604.20     1  engine              2  fan_shaft      1094.84         1090.08    156.4%  600.00 to 664.62
+      1137.19     2  engine              2  pump_shaft     343.056         339.477     68.6%  nothing
+      1463.11     3  pump                5  pump_shaft     76.5453         26.9656     15.3%  nothing
+
+    Highest loads at those resonances
+      shaft       load (N m)  of limit      rpm
+      coupling       778.655     48.7%   604.20
+      pump_shaft     343.056     68.6%  1137.19
+      fan_shaft      1094.84    156.4%   604.20
+
+    Barred speeds of engine from 600.00 to 2200.00 rpm, with a margin of 10%
+      600.00  to  664.62  mode 1
+
+Each resonance of a `torque` line is judged at its own speed, even if that's outside the running range. There each line alone sets the whole damped train in steady vibration. Its part of a shaft's load is the shaft's stiffness times the amplitude of its real twist. The load is the sum of all lines' parts, as if they peaked together. The resonance bars its margin just when some shaft's load reaches its limit.
+
+A row gives the shaft with the highest share of its limit, its load, and the part of that from the row's own line. `pulses` add no load, and their rows have `-` there. "Highest loads" covers the `torque` rows under "Resonances", and not those that are only passed.
+
+- **Strengths don't vary with speed.** A line has the same SIZE at every speed, so enter the largest that it has.
+- **Loads are checked only at resonances.** A shaft can be overloaded at a speed that isn't barred: between resonances, or just outside a narrow margin. An overload that's only passed bars nothing either, so read that table too.
+- Loads, limits and shares that agree to one part in a million are equal. On a tie, the first shaft in the file is named, and the slowest speed.
+- A load or a part below a billionth of its shaft's limit counts as 0. Where torques cancel, as in a balanced engine, rounding leaves about 1e-16 of their size, which only shows if a limit is tens of thousands of times smaller than they are.
 
 ## What's proved, and what's tested
 
-The proofs begin with the train as it was read, and end with the results that are handed to the report. They take the solver's frequencies as given, and don't rule out a crash.
+The proofs begin with the train as it was read, and end with the results that are handed to the report. They take the solvers' frequencies and loads as given, and don't rule out a crash.
 
 Proved, for every run that gives a report:
-- **No resonance is missed.** Every mode is set against every pulse rate. A running speed is barred just when it's within the margin of one of them, and each listed resonance bars just the speeds that its mode and pulses should. The margin's ends are worked out in floating point and rounded by the library, and that they're accurate and rounded outward is only tested.
+- **No resonance is missed.** Every mode is set against every pulse rate. A running speed is barred just when it's within the margin of one of those resonances that isn't harmless, and each listed resonance has just the margin that its mode and pulses should. The margin's ends are worked out in floating point and rounded by the library, and that they're accurate and rounded outward is only tested.
+- **A resonance that overloads any shaft bars its margin, and a harmless one is still listed.** A resonance is harmless just when it's from a `torque` line, and no shaft's load reaches its limit to one part in a million. Each one in either list has the loads that were worked out for its own speed. That those loads are right is only tested.
 - **Every resonance below the running range is listed as passed, and just once.** Each one listed is a mode and a pulse rate of the train, at the speed where they meet, and either that speed or its whole margin is below the range. That the margin makes no difference to this, apart from rounding above 7e13 rpm, is only tested, and so is the order of the list.
 - A resonance is in at least one of the two lists if its margin holds any speed from rest to the top of the running range. As above, that the margin's ends are accurate is only tested.
 - Barred ranges are sorted, and no two overlap or touch. Together they bar exactly the speeds that the listed resonances bar, even between one hundredth of an rpm and the next, and those are all in the running range.
@@ -94,4 +130,6 @@ Only tested, mostly on random trains of up to nine masses, with loops of shafts 
 - The shaft that's named has the largest share of the strain energy, also where modes share a frequency.
 - Every running speed within the margin of a resonance is barred, and none that's more than 0.01 rpm outside one. This test starts from the speed and works out its pulses, so it doesn't share the proof's formula.
 - The printed report is read back and compared with the train: its ratios, referred values, frequencies, both tables of resonances, barred ranges and their modes, shapes, and real twists and torques.
+- Loads are those of the real, geared train, whichever mass it's referred to. They're compared with exact arithmetic, to one part in 10⁷ for each shaft, on values that span up to 54 powers of ten, with massless parts, firing angles and modes that blend. A chain of 300 is compared with a textbook formula.
+- Which shaft a row names, its own part, the highest loads and the billionth below which a part is 0. The printed figures are read back and compared with exact arithmetic too.
 - Reading the file. Mistakes are tested on fixed examples, and damaged files only for not crashing.
