@@ -1,30 +1,33 @@
 # Notes
 
 ## Open questions about the spec
-- Does a part that counts as 0 still add to its shaft's load? It's taken not to, so two parts of 0.6 billionths of the limit make a load of 0. The other reading would add less than a billionth of the limit for each line.
+- Which way does a `step` round? The ticket doesn't say, and its cases fit both outward and to the nearest multiple. It's taken to be outward, since the nearest could leave speeds within a margin clear, against rule 4. So in steps of 25, 1023.47 to 1250.92 becomes 1000 to 1275, and not 1025 to 1250.
 
 ## Rules that must always hold
 1. Gear ratios are exact. A loop of gears that conflicts, however slightly, is refused, and one that agrees is accepted.
 2. Free rotation of the whole train is never counted as a resonance, and no real mode is dropped in its place, however slow.
 3. Each frequency and shape is one that the train as entered really has, whichever shaft it's referred to.
 4. Every running speed within the margin of a resonance is barred, if the resonance comes from `pulses` or overloads any shaft. A harmless one bars nothing, and is still shown.
-5. Barred ranges come out sorted, with overlapping ones merged, and merging bars no speed that was clear.
+5. Barred ranges come out sorted, with overlapping ones merged, also where a step made them meet, and merging bars no speed that was clear.
 6. The shaft that's named for a mode is the one that strains most in it.
 7. A file with a mistake in it is refused, with the reason, and never gives part of a report.
 8. Every resonance that the train meets between rest and the top of its running range is shown, as passed on the way up, under Resonances, or both.
 9. The table of passed resonances has only real ones below the running range, each once, and never the free rotation.
 10. Being passed bars nothing.
 11. Loads are those of the real, geared train, whichever mass it's referred to, also with massless parts, loops and modes that blend.
+12. With a step, every end in the last table is a multiple of it, or an end of the running range.
+13. A step changes nothing in the report above the last table.
 
 ## Other rules
 - A barred range includes both ends. They're rounded outward to 0.01 rpm, and cut off at the running range. For a very slow machine, refer the train to a faster shaft.
+- A step only widens ranges that are barred without it. A margin that's wholly outside the running range isn't rounded into it, and a range that grows over a harmless resonance doesn't gain its mode.
 - A resonance just outside the running range is listed under Resonances if its margin reaches in.
 - A resonance is passed if its own speed, before any rounding, is below the low speed. So one at 954.9297 rpm is passed on the way up to 954.93, though the two print alike. Above 7e13 rpm, where a float can't tell hundredths apart, one at the low speed also counts as passed if rounding puts its whole margin below the range.
-- Both tables of resonances come slowest first. Ties go by mode, and then by the order of the `pulses` and `torque` lines in the file. With a `torque` line, speeds that agree to one part in 10¹² tie. Without one, they have to be the same float, so rounding can part a tie.
+- Both tables of resonances come slowest first. Ties go by mode, and then by the order of the `pulses` and `torque` lines in the file. Speeds that agree to one part in 10¹² tie. In a run of close speeds, that's measured from the slowest.
 - Lines end in LF or CR LF. A comment that goes on past any other line break, or any control character but a tab, is refused, since it could hide a statement.
 - A pulse count that `pulses` gives twice for one mass counts once. A `torque` line with the same count has its own rows.
 - `fires`, `damping` and `limit` lines are checked even in a file with no `torque` line, where they change nothing. Two cylinders may fire at the same angle.
-- A part that agrees with a billionth of its shaft's limit to one part in a million isn't below it, and so counts.
+- A part that agrees with a billionth of its shaft's limit to one part in a million isn't below it, and so counts. A part that counts as 0 adds nothing to its shaft's load.
 - A shaft ties for the highest share, or a row for the highest load, if it agrees with the very highest. The figures that are printed are those of the shaft or row that wins the tie.
 - Shafts whose shares of the strain energy agree to one part in a million are all named.
 - Modes whose frequencies agree that closely can blend, so each shaft is judged by the blend that's worst for it. `--shapes` shows one possible set of shapes for them. Two modes may each blend with a third and not with each other.
@@ -32,4 +35,4 @@
 - A shaft whose two ends are tied together by gears is accepted, and never twists. Its load is 0, but it needs a damping and a limit like any other.
 - Some mass has to have inertia, and no shaft or mesh may join a mass to itself. Two masses, or two shafts, can't share a name.
 - Inertias other than 0, stiffnesses, pulse counts and the sizes of speed ratios run from 1e-30 to 1e30, and so do inertias and stiffnesses once they're referred. That keeps the arithmetic from overflowing.
-- A speed has at most two decimal places. Its count of hundredths, like a count of teeth, has to fit in a signed 64-bit integer.
+- A speed or a step has at most two decimal places. Its count of hundredths, like a count of teeth, has to fit in a signed 64-bit integer.
