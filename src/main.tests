@@ -690,3 +690,18 @@ test "a damaged file with torques is refused or reported on, and never crashes" 
   found = analysis.analyze(input) catch _ { return }
   expect report.write(found, with_shapes: true).ends_with("\n")
 }
+
+test "pulses that tie through gears go by the file's order" with scenarios {
+  input = "speed motor 100 1500\nmass motor 2\nmass wheel 0\nmass pump 0.2\n"
+    + "shaft coupling motor wheel 4000000\nmesh wheel 58 pump 14\npulses motor 29\npulses pump 7\n"
+  expected = """
+    Resonances, by the speed of motor
+         rpm  mode  pulses from  per turn  bars
+      585.84     1  motor              29  527.25 to 644.43
+      585.84     1  pump                7  527.25 to 644.43
+
+    Barred speeds of motor from 100.00 to 1500.00 rpm, with a margin of 10%
+      527.25  to  644.43  mode 1
+    """
+  with_tool(() => expect_report_ending("-", input, expected))
+}

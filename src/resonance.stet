@@ -279,7 +279,7 @@ pub fn find(train: Train, referred: Referred, modes: [Mode]) -> List<Resonance> 
     }
   }
 
-  distinct = distinct_speeds(found.map(resonance => resonance.speed), train)
+  distinct = distinct_speeds(found.map(resonance => resonance.speed))
   found.sorted_by(resonance => distinct.partition_point(speed => speed <= resonance.speed))
 }
 
@@ -318,15 +318,14 @@ pub fn find_passed(train: Train, referred: Referred, modes: [Mode]) -> List<Pass
     }
   }
 
-  distinct = distinct_speeds(found.map(passed => passed.speed), train)
+  distinct = distinct_speeds(found.map(passed => passed.speed))
   found.sorted_by(passed => distinct.partition_point(speed => speed <= passed.speed))
 }
 
 // Returns the slowest of each run of speeds that tie, in order. Rounding can part two that are
-// really equal, as with gears of 25 and 7 teeth. Only a file with a `torque` line allows for that,
-// so that the reports on other files stay as they were.
-fn distinct_speeds(speeds: [F64], train: Train) -> List<F64> {
-  rounding = if train.torques.is_empty() { 0.0 } else { 1e-12 }
+// really equal, as with gears of 25 and 7 teeth.
+fn distinct_speeds(speeds: [F64]) -> List<F64> {
+  rounding = 1e-12
   var distinct = List<F64>()
   for speed in speeds.sorted() {
     if distinct.last() is some(last) and speed.is_near(last, rounding * last) { continue }

@@ -116,19 +116,29 @@ test "a shaft's highest load is at the slowest of the resonances that tie, and n
   ]
 }
 
-test "with a torque line, rounding doesn't part a tie between gears" {
+test "rounding doesn't part a tie between gears" {
+  sources = each("torque 7 1 a\ntorque 25 1 c", "pulses a 7\npulses c 25")
   input = "speed a 200 900\nmass a 1\nmass b 1\nmass c 1\nshaft s a b 1e4\nmesh b 7 c 25\n"
-    + "torque 7 1 a\ntorque 25 1 c\npulses b 7\ndamping 2 s\nlimit 9 s"
+    + "{sources}\npulses b 7\ndamping 2 s\nlimit 9 s"
   found = analysis.analyze(input)
   expect found.passed.map(row => row.pulses.mass) == [0, 2, 1]
   expect found.resonances.map(row => row.pulses.mass) == [0, 2, 1]
 }
 
-test "with a torque line, rounding doesn't part a tie between modes an octave apart" {
+test "rounding doesn't part a tie between modes an octave apart" {
   stiffness = each(1e4, 3e4, 7e4)
+  sources = each("torque 2 1 a\ntorque 1 1 b", "pulses a 2\npulses b 1")
   branches =
     ["b", "c", "d"].map(name => "mass {name} 1\nshaft {name} a {name} {stiffness}\n").join("")
-  input =
-    "speed a 0 9000\nmass a 1\n{branches}torque 2 1 a\ntorque 1 1 b\ndamping 2 b c d\nlimit 9 b c d"
+  input = "speed a 0 9000\nmass a 1\n{branches}{sources}\ndamping 2 b c d\nlimit 9 b c d"
   expect analysis.analyze(input).resonances.map(row => row.mode) == [0, 1, 0, 1, 2, 2]
+}
+
+test "speeds tie just if they agree to one part in 10^12" {
+  (per_turn, order) = each(("1.0000000000009", [0, 1]), ("1.0000000000011", [1, 0]))
+  found = analysis.analyze(
+    "speed a 1000 1500\nmass a 2\nmass b 2\nshaft s a b 1e4\npulses a 1\npulses b {per_turn}"
+  )
+  expect found.passed.map(row => Int(row.pulses.mass)) == order
+  expect found.resonances.map(row => Int(row.pulses.mass)) == order
 }
