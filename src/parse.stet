@@ -1,7 +1,7 @@
 // Reads a train from its file, which has one statement on each line, in any order.
 import unicode
 import ./train {
-  Damping, FiringAngle, Margin, Mass, Mesh, Pulses, Quantity, Refusal, Rpm, Shaft, SpeedRange,
+  Damping, FiringAngle, Margin, Mass, Mesh, Pulses, Quantity, Refusal, Rpm, Shaft, SpeedRange, Step,
   Teeth, Torque, Train,
 }
 
@@ -19,6 +19,7 @@ table Keyword | round: Int | form: Str {
   fires       | 2          | "fires MASS DEGREES..."
   damping     | 3          | "damping PERCENT SHAFT..."
   limit       | 3          | "limit TORQUE SHAFT..."
+  step        | 2          | "step RPM"
 }
 
 type Statement { line: Int, keyword: Keyword, words: List<Text> }
@@ -34,6 +35,7 @@ type Draft {
   pulses: List<Pulses> = [],
   torques: List<Torque> = [],
   margin: Margin? = none,
+  step: Step? = none,
 }
 
 pub fn parse(input: [u8]) -> Train {
@@ -60,6 +62,7 @@ pub fn parse(input: [u8]) -> Train {
       :fires => draft.set_cylinders(statement)
       :damping => draft.set_damping(statement)
       :limit => draft.set_limit(statement)
+      :step => draft.set_step(statement)
     }
   }
 
@@ -221,6 +224,12 @@ fn Draft.set_limit(edit self, statement: Statement) {
   }
 }
 
+fn Draft.set_step(edit self, statement: Statement) {
+  [word] = statement.words else fail statement.wrong_form()
+  if @step is not none { fail statement.refusal("the step is already given") }
+  @step = statement.step(word)
+}
+
 fn Draft.finish(self) -> Train {
   (reference, running) = @speed else fail missing(:speed)
   if @masses.all(mass => mass.inertia is none) {
@@ -241,6 +250,7 @@ fn Draft.finish(self) -> Train {
     pulses: @pulses,
     torques: @torques,
     margin: @margin else default_margin,
+    step: @step,
     reference,
     running,
   }
@@ -294,6 +304,11 @@ fn Statement.teeth(self, word: Str) -> Teeth {
 fn Statement.rpm(self, word: Str) -> Rpm {
   if Rpm.read(word) is some(speed) and speed >= 0 { return speed }
   fail @refusal("a speed is 0 or more rpm, with at most two decimal places, not '{word}'")
+}
+
+fn Statement.step(self, word: Str) -> Step {
+  if Rpm.read(word) is some(speed) and Step.of(speed) is some(step) { return step }
+  fail @refusal("a step is above 0 rpm, with at most two decimal places, not '{word}'")
 }
 
 fn Statement.margin(self, word: Str) -> Margin {

@@ -27,7 +27,8 @@ test "a wrong line is refused, with its number and the reason" {
   (line, reason) = each(
     (
       "gear a b",
-      "'gear' isn't one of: mass, shaft, mesh, speed, pulses, margin, torque, fires, damping, limit",
+      "'gear' isn't one of: mass, shaft, mesh, speed, pulses, margin, torque, fires, damping, "
+        + "limit, step",
     ),
     ("mass c", "expected 'mass NAME INERTIA'"),
     ("mass \u{1b}[2J 1", "there's a control character in this line"),
@@ -167,3 +168,21 @@ test "with a torque line, every shaft needs a damping and a limit" {
   expect refusal_of("{two_masses}{two_shafts}torque 1 5 a\n{lines}") == verdict
   expect refusal_of("{two_masses}{two_shafts}{lines}") == "accepted"
 }
+
+expect parse(two_masses).step is none
+
+test "a step is written as a speed is" {
+  word = each("25", "12.5", "0.01", "007.50", "92233720368547758.07")
+  read = parse("step {word}\nmass a 1\nspeed a 0 {word}")
+  expect read.step == read.running.high
+}
+
+test "any other step is refused" {
+  word = each("0", "0.00", "-0", "-25", "0.001", "12.505", "nan", "1,5", "92233720368547758.08")
+  expect refusal_of(two_masses + "step {word}")
+    == "line 4: a step is above 0 rpm, with at most two decimal places, not '{word}'"
+}
+
+expect refusal_of(two_masses + "step") == "line 4: expected 'step RPM'"
+expect refusal_of(two_masses + "step 25 rpm") == "line 4: expected 'step RPM'"
+expect refusal_of("step 10\n{two_masses}step 10") == "line 5: the step is already given"

@@ -9,6 +9,9 @@ pub const quantity_range = "from 1e-30 to 1e30"
 pub type Teeth = Int where it >= 1
 pub type Rpm = Decimal(2)
 
+// The barred speeds are given in multiples of this.
+pub type Step = Rpm where it > 0
+
 // How far to keep from a resonant speed, as a percentage of it.
 pub type Margin = F64 where 0.0 <= it < 100.0
 
@@ -63,6 +66,7 @@ pub data Train {
   pulses: List<Pulses>,  // These come from both `pulses` and `torque` lines, in the file's order.
   torques: List<Torque> = [],
   margin: Margin,
+  step: Step? = none,
   reference: Size,      // Everything is referred to the shaft that this mass is on.
   running: SpeedRange,  // The speeds at which the reference runs.
 }
