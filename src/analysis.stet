@@ -110,6 +110,7 @@ pub fn analyze(input: [u8]) -> Analysis {
   proof resonance.lists_leave_no_gap(passed, resonances, entered, equivalent, found)
   bands = resonances.filter(each => each.bars()).map(each => each.band)
   proof resonance.bands_bar_just_the_harmful(bands, resonances, entered, equivalent, found)
+  merged = barred.merge(bands)
   Analysis {
     train: entered,
     referred: equivalent,
@@ -117,7 +118,11 @@ pub fn analyze(input: [u8]) -> Analysis {
     strains: strain.most_strained(found, equivalent.springs),
     passed,
     peaks: resonance.highest_loads(resonances, entered.shafts.size),
-    barred: barred.merge(bands),
+    barred: if entered.step is some(step) {
+      barred.in_steps(merged, step, entered.running)
+    } else {
+      merged
+    },
     resonances,
   }
 }

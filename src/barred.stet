@@ -1,5 +1,5 @@
-// Merges ranges of speeds.
-import ./train { Rpm, SpeedRange }
+// Rounds and merges ranges of speeds.
+import ./train { Rpm, SpeedRange, Step }
 
 pub spec fn covers(ranges: [SpeedRange], speed: Rpm) -> Bool {
   any range in ranges { range.low <= speed <= range.high }
@@ -45,4 +45,23 @@ pub fn merge(ranges: [SpeedRange]) -> List<SpeedRange> {
   }
 
   merged
+}
+
+// Gives the ranges in round figures. They're rounded outward, so that no barred speed becomes
+// clear, and that can make them meet.
+pub fn in_steps(ranges: [SpeedRange], step: Step, running: SpeedRange) -> List<SpeedRange> {
+  merge(ranges.map(range => round_outward(range, step, running)))
+}
+
+// Each end moves out to a multiple of the step, or to the running range's end if that's nearer.
+fn round_outward(range: SpeedRange, step: Step, running: SpeedRange) -> SpeedRange {
+  require running.low <= range.low and range.high <= running.high
+
+  // This goes by distances, since the next multiple may be too large for an Rpm.
+  down = Rpm.units(range.low.units.floor_mod(step.units))
+  up = Rpm.units((-range.high.units).floor_mod(step.units))
+  SpeedRange {
+    low: range.low - min(down, range.low - running.low),
+    high: range.high + min(up, running.high - range.high),
+  }
 }

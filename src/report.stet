@@ -174,7 +174,8 @@ fn barred_list(found: Analysis) -> Text {
     row
   })
 
-  section("Barred speeds {scope}", rows, [:right, :left, :right, :left])
+  steps = found.train.step.map(step => ", in steps of {step} rpm") else ""
+  section("Barred speeds {scope}{steps}", rows, [:right, :left, :right, :left])
 }
 
 fn span(range: SpeedRange) -> Text { "{range.low} to {range.high}" }
