@@ -333,3 +333,65 @@ test "the printed loads are the train's own, and just the overloads bar" (seed: 
     printed.rows("Resonances").filter(row => row[8] != "nothing").map(row => row[..4] + row[8..])
   )
 }
+
+// A row of the last table, with its ends in hundredths of an rpm.
+data Row { low: Int, high: Int, modes: List<Int> }
+
+// Returns all that's above the last table, its heading and its rows.
+fn cut_at_last_table(input: Str) -> (Text, Text, List<Row>) {
+  sections = write(analysis.analyze(input), with_shapes: true).split_text("\n\n")
+  lines = sections[sections.size - 1].lines()
+  rows = lines[1..].map(line => {
+    figures = line.replace(",", "").replace(".", "").words().filter_map(word => word.to_int())
+    Row { low: figures[0], high: figures[1], modes: figures[2..] }
+  })
+
+  (sections[..sections.size - 1].join("\n\n"), lines[0], rows)
+}
+
+// Walks each end out by hundredths until it may stop, and joins the rows that then meet.
+fn walk_outward(rows: [Row], step: Int, bottom: Int, top: Int) -> List<Row> {
+  var walked = List<Row>()
+  for row in rows {
+    var grown = row
+    while grown.low % step != 0 and grown.low != bottom { grown.low -= 1 }
+    while grown.high % step != 0 and grown.high != top { grown.high += 1 }
+    if walked.last() is some(last) and grown.low <= last.high {
+      grown.low = last.low
+      grown.modes = Set.of(last.modes + row.modes).keys().sorted()
+      _ = walked.pop()
+    }
+
+    walked.push(grown)
+  }
+
+  walked
+}
+
+test "a step rounds the last table outward, and changes nothing above it" (seed: Int) {
+  sample = samples.sample(seed, decades: each(0.0, 1.0), gear_loops: 0)
+  var rng = random.stream(seed, 1)
+  bottom = rng.below(2) * rng.below(60_000)
+  top = bottom + rng.below(200_000)
+  step = rng.between(1, each(10, 10_000, 300_000))
+  var lines = sample.text.lines().map(line => Text(line))
+  lines.push("speed m0 {train.Rpm.units(bottom)} {train.Rpm.units(top)}")
+  lines.push("margin {rng.below(15)}")
+  for i, _ in sample.shafts {
+    lines.append(["damping 2 s{i}", "limit {rng.between(1, 20)} s{i}"])
+  }
+
+  for _ in 0..rng.between(1, 4) {
+    (mass, rate) = (rng.below(sample.masses.size), F64(rng.between(1, 12)) / 128.0)
+    lines.push(if rng.chance(0.5) { "pulses m{mass} {rate}" } else { "torque {rate} 1 m{mass}" })
+  }
+
+  (plain_above, plain_heading, plain_rows) = cut_at_last_table(lines.join("\n"))
+  lines.insert(rng.below(lines.size + 1), "step {train.Rpm.units(step)}")
+  (above, heading, rows) = cut_at_last_table(lines.join("\n"))
+
+  expect above == plain_above
+  suffix = if rows.is_empty() { "" } else { ", in steps of {train.Rpm.units(step)} rpm" }
+  expect heading == plain_heading + suffix
+  expect rows == walk_outward(plain_rows, step, bottom, top)
+}

@@ -46,3 +46,15 @@ sed 's/^speed m0 0 /speed m0 2500 /' chain | "$PROGRAM" - > report
 passed=$(sed -n '/^Passed on the way up to 2500.00 rpm/,/^$/p' report | grep -c ' m0  *[12]$')
 [ "$passed" = $((2 * (count - 1))) ] || { echo "$passed resonances are passed"; exit 1; }
 grep -q '^No barred speeds' report
+
+# With no margin, the chain bars hundreds of narrow ranges. In steps of 2.5 rpm their ends are round,
+# many of them merge, and all that's above the last table stays as it was.
+{ cat chain; echo 'margin 0'; } > narrow
+"$PROGRAM" narrow > plain
+{ cat narrow; echo 'step 2.5'; } | "$PROGRAM" - > stepped
+sed '/^Barred speeds/,$d' plain > above
+sed '/^Barred speeds.*in steps of 2.50 rpm$/,$d' stepped | cmp - above
+sed '1,/^Barred speeds/d' stepped | awk '
+  $1 % 2.5 != 0 || $3 % 2.5 != 0 || (NR > 1 && $1 <= high) { print "wrong range: " $0; wrong = 1 }
+  { high = $3 }
+  END { exit wrong || NR < 100 }'
