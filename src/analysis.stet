@@ -22,12 +22,14 @@ pub data Analysis {
 pub fn analyze(input: [u8]) -> Analysis {
   claim if succeeds { barred.is_sorted_and_apart(result.barred) }
   claim if succeeds {
-    every speed: Rpm {
-      barring = result.resonances.filter(each => each.bars()).map(each => each.band)
-      barred.covers(result.barred, speed) == barred.covers(barring, speed)
-        and barred.covers_just_above(result.barred, speed)
-          == barred.covers_just_above(barring, speed)
-    }
+    barring = result.resonances.filter(each => each.bars()).map(each => each.band)
+    barred.covers_all(result.barred, barring)
+      and if result.train.step is some(step) {
+        barred.is_rounding_of(result.barred, barring, step, result.train.running)
+          and barred.has_round_ends(result.barred, step, result.train.running)
+      } else {
+        barred.covers_all(barring, result.barred)
+      }
   }
 
   claim if succeeds {
@@ -58,15 +60,19 @@ pub fn analyze(input: [u8]) -> Analysis {
     }
   }
 
-  // Whatever resonances are listed, a speed is barred just when some pulses are near some mode,
-  // and aren't harmless there.
+  // Whatever resonances are listed, a speed is barred when some pulses are near some mode, and
+  // aren't harmless there. Only a step bars any other.
   claim if succeeds {
     every speed: Rpm {
-      barred.covers(result.barred, speed) == any mode in result.modes {
+      is_harmful = any mode in result.modes {
         any pulses in result.train.pulses {
           resonance.is_too_near(speed, mode, pulses, result.train, result.referred)
             and not resonance.is_harmless(mode, pulses, result.train, result.referred)
         }
+      }
+
+      if is_harmful or result.train.step is none {
+        barred.covers(result.barred, speed) == is_harmful
       }
     }
   }
@@ -110,7 +116,6 @@ pub fn analyze(input: [u8]) -> Analysis {
   proof resonance.lists_leave_no_gap(passed, resonances, entered, equivalent, found)
   bands = resonances.filter(each => each.bars()).map(each => each.band)
   proof resonance.bands_bar_just_the_harmful(bands, resonances, entered, equivalent, found)
-  merged = barred.merge(bands)
   Analysis {
     train: entered,
     referred: equivalent,
@@ -119,9 +124,9 @@ pub fn analyze(input: [u8]) -> Analysis {
     passed,
     peaks: resonance.highest_loads(resonances, entered.shafts.size),
     barred: if entered.step is some(step) {
-      barred.in_steps(merged, step, entered.running)
+      barred.in_steps(bands, step, entered.running)
     } else {
-      merged
+      barred.merge(bands)
     },
     resonances,
   }
