@@ -59,6 +59,7 @@ Write one statement on each line, in any order. A name is one word, and `#` begi
 | `limit TORQUE SHAFT...` | The vibratory torque that each of these shafts may carry, in N m. |
 | `speed MASS LOW HIGH` | The mass that everything is referred to, and its running range in rpm. This line is required. |
 | `margin PERCENT` | How far to keep from a resonant speed, on each side. It's 10% unless the file sets another. |
+| `step RPM` | Give the barred speeds in multiples of this, which is above 0 and has at most two decimal places (see [Round figures](#round-figures)). |
 
 Enter each part's own values, not referred ones. The train has to be in one piece. It may have loops, if their ratios agree in size and direction. Since direction counts, mark a belt, a chain or a pair of bevel gears as `internal` if it keeps the direction.
 
@@ -99,16 +100,28 @@ A row gives the shaft with the highest share of its limit, its load, and the par
 - Loads, limits and shares that agree to one part in a million are equal. On a tie, the first shaft in the file is named, and the slowest speed.
 - A load or a part below a billionth of its shaft's limit counts as 0. Where torques cancel, as in a balanced engine, rounding leaves about 1e-16 of their size, which only shows if a limit is tens of thousands of times smaller than they are.
 
+## Round figures
+
+A plate or a governor has no use for 1023.47 rpm. With `step 25` added, the first example's report ends:
+
+    Barred speeds of engine from 600.00 to 2200.00 rpm, with a margin of 10%, in steps of 25.00 rpm
+       600.00  to   675.00  modes 1, 2
+      1000.00  to  1275.00  mode 2
+      1300.00  to  1625.00  mode 3
+
+Each end is rounded **outward** to a multiple of the step, counted from 0 rpm, so no barred speed becomes clear. Ranges that then overlap or touch are merged. They're still cut off at the running range, whose own ends needn't be multiples. The rest of the report is unchanged, so the `bars` column still shows each margin to 0.01 rpm.
+
 ## What's proved, and what's tested
 
 The proofs begin with the train as it was read, and end with the results that are handed to the report. They take the solvers' frequencies and loads as given, and don't rule out a crash.
 
 Proved, for every run that gives a report:
-- **No resonance is missed.** Every mode is set against every pulse rate. A running speed is barred just when it's within the margin of one of those resonances that isn't harmless, and each listed resonance has just the margin that its mode and pulses should. The margin's ends are worked out in floating point and rounded by the library, and that they're accurate and rounded outward is only tested.
+- **No resonance is missed.** Every mode is set against every pulse rate. A running speed is barred if it's within the margin of one of those resonances that isn't harmless, and without a step no other is. Each listed resonance has just the margin that its mode and pulses should. The margin's ends are worked out in floating point and rounded by the library, and that they're accurate and rounded outward is only tested.
 - **A resonance that overloads any shaft bars its margin, and a harmless one is still listed.** A resonance is harmless just when it's from a `torque` line, and no shaft's load reaches its limit to one part in a million. Each one in either list has the loads that were worked out for its own speed. That those loads are right is only tested.
 - **Every resonance below the running range is listed as passed, and just once.** Each one listed is a mode and a pulse rate of the train, at the speed where they meet, and either that speed or its whole margin is below the range. That the margin makes no difference to this, apart from rounding above 7e13 rpm, is only tested, and so is the order of the list.
 - A resonance is in at least one of the two lists if its margin holds any speed from rest to the top of the running range. As above, that the margin's ends are accurate is only tested.
-- Barred ranges are sorted, and no two overlap or touch. Together they bar exactly the speeds that the listed resonances bar, even between one hundredth of an rpm and the next, and those are all in the running range.
+- Barred ranges are sorted, and no two overlap or touch. They're all in the running range. Without a step, they bar exactly the speeds that the listed resonances bar, even between one hundredth of an rpm and the next.
+- **A step leaves no barred speed clear.** With one, every end of a barred range is a multiple of it or an end of the running range. The ranges bar exactly what the listed resonances do once each end is rounded outward and cut off at the running range.
 - Two masses are one body just when a chain of meshes joins them, and there's one mode fewer than there are bodies with inertia. That the mode left out is the free rotation is only tested.
 - Scaling a gear ratio and comparing two are exact, no ratio is 0, and the reference's is 1.
 - Each inertia and stiffness is referred by the square of its speed ratio, and no inertia is rounded away to 0. Turning a ratio into a float is only tested.
@@ -128,8 +141,9 @@ Only tested, mostly on random trains of up to nine masses, with loops of shafts 
 - Frequencies are right to one part in 10¹², none is missed, and free rotation isn't among them. They're compared with an exact count, on values that span up to 56 powers of ten, and with textbook formulas for up to 400 masses.
 - Shapes obey Newton's law in the real, geared train. On trains without gears or loops, that's also tested for each mass at its own scale, however light it is, apart from modes that blend.
 - The shaft that's named has the largest share of the strain energy, also where modes share a frequency.
-- Every running speed within the margin of a resonance is barred, and none that's more than 0.01 rpm outside one. This test starts from the speed and works out its pulses, so it doesn't share the proof's formula.
+- Without a step, every running speed within the margin of a resonance is barred, and none that's more than 0.01 rpm outside one. This test starts from the speed and works out its pulses, so it doesn't share the proof's formula.
 - The printed report is read back and compared with the train: its ratios, referred values, frequencies, both tables of resonances, barred ranges and their modes, shapes, and real twists and torques.
+- A step changes nothing in the report above the last table. That table is read back too, and compared with a slow model of rounding and merging, modes included.
 - Loads are those of the real, geared train, whichever mass it's referred to. They're compared with exact arithmetic, to one part in 10⁷ for each shaft, on values that span up to 54 powers of ten, with massless parts, firing angles and modes that blend. A chain of 300 is compared with a textbook formula.
 - Which shaft a row names, its own part, the highest loads and the billionth below which a part is 0. The printed figures are read back and compared with exact arithmetic too.
 - Reading the file. Mistakes are tested on fixed examples, and damaged files only for not crashing.
