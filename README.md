@@ -113,24 +113,29 @@ Each end is rounded **outward** to a multiple of the step, counted from 0 rpm, s
 
 ## What's proved, and what's tested
 
-The proofs begin with the train as it was read, and end with the results that are handed to the report. They take the solvers' frequencies and loads as given, and don't rule out a crash.
+The proofs cover the steps between reading the file and printing the report, and don't rule out a crash. **They take the following on trust, since it's only tested:**
+- Reading the file, and choosing which files to refuse, apart from the check on loops below.
+- Working out the frequencies, shapes and loads. That includes making sure that the mode which is left out is the free rotation.
+- The floating-point arithmetic that turns an exact gear ratio and a frequency into a margin's ends, and rounds those outward to 0.01 rpm.
+- Writing the results as text.
 
 Proved, for every run that gives a report:
-- **No resonance is missed.** Every mode is set against every pulse rate. A running speed is barred if it's within the margin of one of those resonances that isn't harmless, and without a step no other is. Each listed resonance has just the margin that its mode and pulses should. The margin's ends are worked out in floating point and rounded by the library, and that they're accurate and rounded outward is only tested.
-- **A resonance that overloads any shaft bars its margin, and a harmless one is still listed.** A resonance is harmless just when it's from a `torque` line, and no shaft's load reaches its limit to one part in a million. Each one in either list has the loads that were worked out for its own speed. That those loads are right is only tested.
-- **Every resonance below the running range is listed as passed, and just once.** Each one listed is a mode and a pulse rate of the train, at the speed where they meet, and either that speed or its whole margin is below the range. That the margin makes no difference to this, apart from rounding above 7e13 rpm, is only tested, and so is the order of the list.
-- A resonance is in at least one of the two lists if its margin holds any speed from rest to the top of the running range. As above, that the margin's ends are accurate is only tested.
-- Barred ranges are sorted, and no two overlap or touch. They're all in the running range. Without a step, they bar exactly the speeds that the listed resonances bar, even between one hundredth of an rpm and the next.
-- **A step leaves no barred speed clear.** With one, every end of a barred range is a multiple of it or an end of the running range. The ranges bar exactly what the listed resonances do once each end is rounded outward and cut off at the running range.
-- Two masses are one body just when a chain of meshes joins them, and there's one mode fewer than there are bodies with inertia. That the mode left out is the free rotation is only tested.
-- Scaling a gear ratio and comparing two are exact, no ratio is 0, and the reference's is 1.
-- Each inertia and stiffness is referred by the square of its speed ratio, and no inertia is rounded away to 0. Turning a ratio into a float is only tested.
-- The function that picks the modes for a barred range gives just those that bar some speed in it, in order and each once.
+- **Every mode is set against every pulse rate.** If a resonance's margin reaches into the running range, it's listed under "Resonances" with just that part of its margin, even if it's harmless. The figure in its `rpm` column is only tested.
+- **A running speed is barred if it's within the margin of a resonance that isn't harmless.** Without a step, no other speed is.
+- **A resonance that overloads any shaft is never harmless.** It's harmless just when it's from a `torque` line, and no shaft's load reaches its limit there, to one part in a million. This says nothing of the loads at other speeds, so a speed that isn't barred can still overload a shaft (see [Loads](#loads)).
+- **Every resonance below the running range is listed as passed, just once, at its own speed.** Each row there is a real resonance, and its speed or its whole margin is below the range. (That the margin only matters above 7e13 rpm is only tested.)
+- No resonance falls between the two tables. If its margin holds any speed from rest to the top of the running range, it's in at least one of them. The order of their rows is only tested.
+- Barred ranges are sorted, and no two overlap or touch. They're all in the running range. Without a step, merging them neither bars nor clears any speed.
+- **A step leaves no barred speed clear.** Every end is then a multiple of the step, or an end of the running range. It bars no more than rounding each end outward does.
+- The modes that are picked for a barred range are just those that bar some speed in it, in order and each once. That the report gives each range its own pick is only tested.
+- Gear ratios are exact. None is 0, and that of the mass on the `speed` line is 1.
+- Each inertia and stiffness is referred by the square of its speed ratio, and no inertia is rounded away to 0.
+- Masses move as one body just when a chain of meshes joins them. There's one mode fewer than there are bodies with inertia.
 - A mode is said to blend with just those others whose frequencies agree with its own to one part in a million.
 
 Proved of the command:
-- It prints the report on those results, and nothing else. That the report's text says what the results do is only tested.
-- A train that's refused exits with 1, and gets no part of a report. Which files are refused is only tested, apart from the check on loops below.
+- When it's given a train and exits with 0, its output is the report on those results, and nothing else.
+- A train that's refused exits with 1, and gets no part of a report.
 
 Checked on every run:
 - The speed ratios agree with every shaft and every pair of gears, so a loop that conflicts is never accepted. It's proved that this check is exact, that it misses no shaft or mesh, and that the report is given the ratios that passed it.
