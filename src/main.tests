@@ -813,3 +813,35 @@ test "a wrong step or a second one gives no report" with scenarios {
       == CommandResult { exit_code: 1, stderr: "resonance: {message}\n" }
   })
 }
+
+const tuned_damper = """
+  speed engine 600 1500
+  mass engine 2
+  mass pump 2
+  mass ring 0.1
+  shaft coupling engine pump 10000
+  shaft rubber engine ring 900
+  torque 1 100 engine
+  damping 1 coupling
+  damping 25 rubber
+  limit 400 coupling rubber
+  """
+
+test "an overload between two harmless resonances is barred" with scenarios {
+  expected = """
+    Barred speeds of engine from 600.00 to 1500.00 rpm, with a margin of 10%
+      889.80  to  998.24  overload
+    """
+  with_tool(() => expect_report_ending("-", tuned_damper, expected))
+}
+
+// The coupling carries 50 N m near rest, and 1250 at its resonance, which is at 954.93 rpm.
+fn weak_coupling(speeds: Str, limit: Int = 150) -> Text {
+  motor_and_pump(speeds, "torque 1 100 motor\ndamping 2 coupling\nlimit {limit} coupling\n")
+}
+
+test "an overload outside a margin is barred" with scenarios {
+  (top, row) = each((850, "781.10  to  850.00  overload"), (1500, "781.10  to  1101.67  mode 1"))
+  expected = "Barred speeds of motor from 300.00 to {top}.00 rpm, with a margin of 10%\n  {row}"
+  with_tool(() => expect_report_ending("-", weak_coupling("300 {top}"), expected))
+}
