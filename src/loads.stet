@@ -16,6 +16,9 @@ const least_share = 1e-9
 // nothing.
 pub type Load = F64 where 0.0 <= it <= F64.max_value()
 
+// One line's referred twist in each shaft.
+pub type Twists = List<Complex>
+
 // There's a load for each shaft. `worst` is the shaft with the highest share of its limit, and
 // `own_part` is the part of that shaft's load that comes from the line that was asked about.
 pub data Loading { loads: List<Load>, worst: Size, own_part: Load, is_overload: Bool }
@@ -75,10 +78,23 @@ pub fn at_speed(
   claim result.loads.size == train.shafts.size
   claim result.is_overload == overloads(result.loads, train.shafts)
 
-  parts = List.filled_by(driven.size, line => {
-    parts_from(train.torques[line], driven[line], speed, train, referred)
-  })
+  from_twists(twists_at(speed, train, referred, driven), own, train, referred)
+}
 
+// Returns the twists that each `torque` line gives, when the reference runs at `speed` rpm.
+pub fn twists_at(speed: F64, train: Train, referred: Referred, driven: [Network]) -> List<Twists> {
+  List.filled_by(driven.size, line => {
+    torque = train.torques[line]
+    per_reference_turn = torque.per_turn * referred.masses[torque.masses[0]].speed.abs()
+    driven[line].twists(speed * per_reference_turn * tau / 60.0)
+  })
+}
+
+pub fn from_twists(by_line: [Twists], own: Size, train: Train, referred: Referred) -> Loading {
+  claim result.loads.size == train.shafts.size
+  claim result.is_overload == overloads(result.loads, train.shafts)
+
+  parts = by_line.map(twists => parts_from(twists, train, referred))
   loads = List<Load>.filled_by(train.shafts.size, shaft => math.sum_of(parts, part => part[shaft]))
   worst = first_highest(List.filled_by(loads.size, i => share(loads[i], train.shafts[i])))
   Loading {
@@ -90,20 +106,17 @@ pub fn at_speed(
 }
 
 // Returns one line's part of each shaft's load.
-fn parts_from(
-  torque: Torque,
-  network: Network,
-  speed: F64,
-  train: Train,
-  referred: Referred,
-) -> List<F64> {
-  per_reference_turn = torque.per_turn * referred.masses[torque.masses[0]].speed.abs()
-  twists = network.twists(speed * per_reference_turn * tau / 60.0)
+fn parts_from(twists: [Complex], train: Train, referred: Referred) -> List<F64> {
   List.filled_by(twists.size, index => {
     shaft = train.shafts[index]
-    part: Load = shaft.stiffness * referred.masses[shaft.from].speed.abs() * twists[index]
+    part = real_torque(twists[index].amplitude(), shaft, referred)
     if reaches(part, least_share * limit_of(shaft)) { part } else { 0.0 }
   })
+}
+
+// Returns the torque in the real shaft, given the amplitude of its referred twist.
+pub fn real_torque(twist: F64, shaft: Shaft, referred: Referred) -> Load {
+  shaft.stiffness * referred.masses[shaft.from].speed.abs() * twist
 }
 
 fn is_overload(loads: [Load], shafts: [Shaft]) -> Bool {

@@ -106,8 +106,9 @@ fn find_link(links: [Link], start: Size, to: Size) -> Size {
 // Each step gains 12 digits or more, and the torques that matter can be 130 powers of ten apart.
 const max_corrections = 12
 
-// Returns the amplitude of each spring's referred twist, at a frequency of `omega` rad/s.
-pub fn Network.twists(self, omega: F64) -> List<F64> {
+// Returns each spring's referred twist, at a frequency of `omega` rad/s. Which way it's measured
+// depends on the network, and not on the frequency.
+pub fn Network.twists(self, omega: F64) -> List<Complex> {
   var motion = @respond(omega, @torques)
   for _ in 0..max_corrections {
     errors = @imbalances(motion)
@@ -118,11 +119,7 @@ pub fn Network.twists(self, omega: F64) -> List<F64> {
     @close_loops(edit motion.twists)
   }
 
-  @spring_links.map(found => if found is some(link) {
-    motion.twists[link].amplitude()
-  } else {
-    0.0
-  })
+  @spring_links.map(found => if found is some(link) { motion.twists[link] } else { zero })
 }
 
 fn add_each(edit xs: [Complex], ys: [Complex]) {

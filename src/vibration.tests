@@ -15,13 +15,17 @@ test "two discs have the textbook twist, from the slowest torque that a file all
   expected = 0.75 * 80.0 / (7500.0 - 0.75 * omega * omega).hypot(7500.0 * 0.04)
   [twist] =
     Network(discs, [2.0], [Complex { re: 80.0 }, zero]).twists(omega) else panic("one shaft")
-  expect twist.is_near(expected, 1e-13 * expected)
+  expect twist.amplitude().is_near(expected, 1e-13 * expected)
+
+  // Its phase is that of the same formula, apart from which way it's measured.
+  stiffness = Complex { re: 7500.0 - 0.75 * omega * omega, im: 7500.0 * 0.04 }
+  expect twist.times(stiffness).im.is_near(0.0, 1e-11)
 }
 
 test "a shaft that leads to no inertia, or that gears hold at both ends, doesn't twist" {
   text = "mass a 1\nmass b 0\nmass c 0\nshaft loose a b 5\nshaft held a c 5\nmesh a 9 c 9 internal"
   network = Network(referred_to("a", text), [2.0, 2.0], [Complex { re: 1e30 }, zero])
-  expect network.twists(3.0) == [0.0, 0.0]
+  expect network.twists(3.0) == [zero, zero]
 }
 
 test "a tree has no more links than shafts, wherever one torque acts" {
@@ -42,7 +46,10 @@ test "a hub with many driven branches stays quick, and its twists exact" {
   network = Network(referred_to("hub", text), List<Damping>.filled(100, 25.0), torques)
   expect network.links.size < 200
   for index, twist in network.twists(1.0) {
-    expect (twist * F64(1).hypot(0.5)).is_near(if index == 0 { 99.0 } else { 1.0 }, 1e-10)
+    expect (twist.amplitude() * F64(1).hypot(0.5)).is_near(
+      if index == 0 { 99.0 } else { 1.0 },
+      1e-10,
+    )
   }
 }
 
@@ -69,7 +76,7 @@ test "twists add up around a loop, even where they're 1e36 times less than the n
   })
 
   twists = Network(referred_to("a", text), dampings, [zero, zero, zero, torque]).twists(0.0001)
-  expect twists[1].is_near(twists[0], 1e-10 * twists[0])
+  expect twists[1].amplitude().is_near(twists[0].amplitude(), 1e-10 * twists[0].amplitude())
 }
 
 test "each shaft's twist is the exact one, however small it is beside the rest" (seed: Int) {
@@ -93,7 +100,8 @@ test "each shaft's twist is the exact one, however small it is beside the rest" 
   twists = Network(equivalent, dampings.map(tenths => F64(tenths) / 10.0), torques).twists(omega)
   for index, expected in exact_vibration.shaft_torques(sample, dampings, pushes, omega) {
     shaft = sample.shafts[index]
-    torque = shaft.stiffness * twists[index] * F64(sample.masses[shaft.from].turns.abs())
+    twist = twists[index].amplitude()
+    torque = shaft.stiffness * twist * F64(sample.masses[shaft.from].turns.abs())
     expect torque.is_near(expected, 1e-8 * expected + 1e-80)
   }
 }
