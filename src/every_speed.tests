@@ -10,9 +10,10 @@ import ./train { Rpm }
 // `shares` has each shaft's load as a share of its limit.
 pub data Tried { speed: Rpm, shares: List<F64> }
 
-// Tries every running speed from 0.01 rpm up.
+// Tries every running speed from 0.01 rpm up, if there's a shaft to load.
 pub fn try_all(input: Str) -> List<Tried> {
   entered = parse.parse(input)
+  if entered.shafts.is_empty() { return [] }
   equivalent = referred.refer(entered)
   driven = loads.networks(entered, equivalent)
   var tried = List<Tried>()

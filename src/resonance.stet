@@ -375,7 +375,7 @@ pub fn highest_loads(resonances: [Resonance], shaft_count: Size) -> List<Peak> {
 }
 
 // Returns the reference's speed, in rpm, at which these pulses have the mode's frequency.
-fn resonant_speed(mode: Mode, pulses: Pulses, referred: Referred) -> F64 {
+pub fn resonant_speed(mode: Mode, pulses: Pulses, referred: Referred) -> F64 {
   per_reference_turn = pulses.per_turn * referred.masses[pulses.mass].speed.abs()
   60.0 * mode.frequency / per_reference_turn
 }
