@@ -1,13 +1,13 @@
 # Notes
 
 ## Open questions about the spec
-- Which way does a `step` round? The ticket doesn't say, and its cases fit both outward and to the nearest multiple. It's taken to be outward, since the nearest could leave speeds within a margin clear, against rule 4. So in steps of 25, 1023.47 to 1250.92 becomes 1000 to 1275, and not 1025 to 1250.
+- When do resonances "bar a stretch in full"? It's taken to mean all that the stretch would bar, with its extra 0.01 rpm on each side, and in one unbroken range. So a stretch is still listed if its first overloaded speed is the very end of a margin, or if it spans margins that end at 900.00 and begin at 900.01. That way, leaving a stretch out never changes the last table.
 
 ## Rules that must always hold
 1. Gear ratios are exact. A loop of gears that conflicts, however slightly, is refused, and one that agrees is accepted.
 2. Free rotation of the whole train is never counted as a resonance, and no real mode is dropped in its place, however slow.
 3. Each frequency and shape is one that the train as entered really has, whichever shaft it's referred to.
-4. Every running speed within the margin of a resonance is barred, if the resonance comes from `pulses` or overloads any shaft. A harmless one bars nothing, and is still shown.
+4. Every running speed within the margin of a resonance is barred, if the resonance comes from `pulses` or overloads any shaft. A harmless one doesn't bar its margin, and is still shown.
 5. Barred ranges come out sorted, with overlapping ones merged, also where a step made them meet, and merging bars no speed that was clear.
 6. The shaft that's named for a mode is the one that strains most in it.
 7. A file with a mistake in it is refused, with the reason, and never gives part of a report.
@@ -17,6 +17,8 @@
 11. Loads are those of the real, geared train, whichever mass it's referred to, also with massless parts, loops and modes that blend.
 12. With a step, every end in the last table is a multiple of it, or an end of the running range.
 13. A step changes nothing in the report above the last table.
+14. At a running speed that isn't barred, the `torque` lines never take a shaft beyond 100.1% of its limit.
+15. Every stretch that's listed holds a real overload.
 
 ## Other rules
 - A barred range includes both ends. They're rounded outward to 0.01 rpm, and cut off at the running range. For a very slow machine, refer the train to a faster shaft.

@@ -1,6 +1,7 @@
 // Takes a train's file through every step. It either refuses the train or has all of the results.
 import ./barred
 import ./modes { Mode }
+import ./overload { Stretch }
 import ./parse
 import ./referred { Referred }
 import ./resonance { Passed, Peak, Resonance }
@@ -16,6 +17,7 @@ pub data Analysis {
   passed: List<Passed>,
   resonances: List<Resonance>,
   peaks: List<Peak>,
+  stretches: List<Stretch>,
   barred: List<SpeedRange>,
 }
 
@@ -116,6 +118,8 @@ pub fn analyze(input: [u8]) -> Analysis {
   proof resonance.lists_leave_no_gap(passed, resonances, entered, equivalent, found)
   bands = resonances.filter(each => each.bars()).map(each => each.band)
   proof resonance.bands_bar_just_the_harmful(bands, resonances, entered, equivalent, found)
+  stretches = overload.find(entered, equivalent, found, bands)
+  barring = bands + stretches.map(stretch => stretch.band)
   Analysis {
     train: entered,
     referred: equivalent,
@@ -123,10 +127,11 @@ pub fn analyze(input: [u8]) -> Analysis {
     strains: strain.most_strained(found, equivalent.springs),
     passed,
     peaks: resonance.highest_loads(resonances, entered.shafts.size),
+    stretches,
     barred: if entered.step is some(step) {
-      barred.in_steps(bands, step, entered.running)
+      barred.in_steps(barring, step, entered.running)
     } else {
-      barred.merge(bands)
+      barred.merge(barring)
     },
     resonances,
   }

@@ -140,4 +140,7 @@ pub fn first_highest(values: [F64]) -> Size {
   values.find_where(value => reaches(value, highest)) else panic("one is highest")
 }
 
-fn reaches(value: F64, mark: F64) -> Bool { value >= mark or value.is_near(mark, tolerance * mark) }
+// Says that the value is at or above the mark, or counts as equal to it.
+pub fn reaches(value: F64, mark: F64) -> Bool {
+  value >= mark or value.is_near(mark, tolerance * mark)
+}

@@ -170,7 +170,8 @@ fn barred_list(found: Analysis) -> Text {
   if found.barred.is_empty() { return "No barred speeds {scope}.\n" }
   rows = found.barred.map(range => {
     causes = resonance.modes_barring(range, found.resonances)
-    row: List<Text> = ["{range.low}", "to", "{range.high}", mode_numbers(causes)]
+    cause = if causes.is_empty() { "overload" } else { mode_numbers(causes) }
+    row: List<Text> = ["{range.low}", "to", "{range.high}", cause]
     row
   })
 

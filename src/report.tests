@@ -169,8 +169,9 @@ test "each barred range spans its resonances, and names just their modes" (seed:
   printed.expect_ranges_to_span(printed.rows("Resonances"))
 }
 
-// `resonances` are the rows that bar, without any columns about loads.
-fn Printout.expect_ranges_to_span(self, resonances: [List<Text>]) {
+// `resonances` are the rows that bar, without any columns about loads. `stretches` are the ends of
+// what the overloads bar.
+fn Printout.expect_ranges_to_span(self, resonances: [List<Text>], stretches: [(F64, F64)] = []) {
   ranges = @lines("Barred speeds of m{@reference} ")
   expect ranges.is_empty() == @text.contains("No barred speeds")
   var spanned = 0
@@ -178,22 +179,29 @@ fn Printout.expect_ranges_to_span(self, resonances: [List<Text>]) {
     (low, high) = (value(range[0]), value(range[2]))
     if i > 0 { expect value(ranges[i - 1][2]) < low }
 
-    // Its resonances reach from one end to the other, with no gap.
+    // Its resonances and stretches reach from one end to the other, with no gap.
     inside = resonances.filter(row => low <= value(row[4]) and value(row[6]) <= high)
+    bands = inside.map(row => (value(row[4]), value(row[6])))
+      + stretches.filter(((from, to)) => low <= from and to <= high)
     var reached = low
-    for row in inside.sorted_by(row => value(row[4])) {
-      expect value(row[4]) <= reached
-      reached = max(reached, value(row[6]))
+    for (from, to) in bands.sorted_by(band => band.0) {
+      expect from <= reached
+      reached = max(reached, to)
     }
 
     expect reached == high
     numbers = List.filled_by(@frequencies().size, mode => "{mode + 1}")
     expect range[4..] == numbers.filter(number => inside.any(row => row[1] == number))
-    expect range[3] == if range.size == 5 { "mode" } else { "modes" }
-    spanned += inside.size
+    expect range[3] == match range.size {
+      4 => "overload"
+      5 => "mode"
+      else => "modes"
+    }
+
+    spanned += bands.size
   }
 
-  expect spanned == resonances.size
+  expect spanned == resonances.size + stretches.size
 }
 
 // Angles are printed to four places.
@@ -330,7 +338,8 @@ test "the printed loads are the train's own, and just the overloads bar" (seed: 
   }
 
   printed.expect_ranges_to_span(
-    printed.rows("Resonances").filter(row => row[8] != "nothing").map(row => row[..4] + row[8..])
+    printed.rows("Resonances").filter(row => row[8] != "nothing").map(row => row[..4] + row[8..]),
+    found.stretches.map(stretch => (F64(stretch.band.low), F64(stretch.band.high))),
   )
 }
 

@@ -1,0 +1,89 @@
+import ./every_speed { Tried }
+import ./parse
+import ./train { Rpm }
+
+fn stretches_of(input: Str, resonant: [SpeedRange] = []) -> List<Stretch> {
+  entered = parse.parse(input)
+  equivalent = referred.refer(entered)
+  find(entered, equivalent, modes.solve(equivalent), resonant)
+}
+
+fn bands_of(input: Str, resonant: [SpeedRange] = []) -> List<(Rpm, Rpm)> {
+  stretches_of(input, resonant).map(stretch => (stretch.band.low, stretch.band.high))
+}
+
+fn Tried.is_overload(self) -> Bool { @shares.any(share => share >= 0.999999) }
+
+test "the stretches are those that trying every speed finds" (seed: Int) {
+  input = every_speed.driven_sample(seed, decades: each(0.0, 1.0, 6.0))
+  running = parse.parse(input).running
+  stretches = stretches_of(input)
+
+  // Each stretch is one run of overloaded speeds, or several with narrow gaps between them.
+  var matched = 0, reached: Rpm? = none
+  for run in every_speed.try_all(input).split_where(tried => not tried.is_overload()) {
+    if run.is_empty() { continue }
+    (first, last) = (run[0].speed, run[run.size - 1].speed)
+    if reached is some(before_gap) {
+      expect F64(first - before_gap) <= 0.001 * F64(before_gap)
+    } else if stretches.get(matched)?.band.low != max(first - 0.01, running.low) {
+      expect run.all(tried => tried.shares.all(share => share <= 1.0))
+      continue
+    }
+
+    if stretches[matched].band.high == min(last + 0.01, running.high) {
+      matched += 1
+      reached = none
+    } else {
+      reached = last
+    }
+  }
+
+  expect matched == stretches.size
+}
+
+// With a limit of 150, the speeds from 781.11 to 1101.66 rpm are overloaded.
+fn discs(speeds: Str, limit: F64 = 150.0) -> Text {
+  "speed a {speeds}\nmass a 2\nmass b 2\nshaft s a b 1e4\n"
+    + "torque 1 100 a\ndamping 2 s\nlimit {limit} s"
+}
+
+expect bands_of(discs("0 92233720368547758.07")) == [(781.10, 1101.67)]
+expect bands_of(discs("0 92233720368547758.07", limit: 1e-30)) == [(0, 92233720368547758.07)]
+expect bands_of(discs("900 900")) == [(900, 900)]
+expect bands_of(discs("0 781.11")) == [(781.10, 781.11)]
+expect bands_of(discs("1101.66 2000")) == [(1101.66, 1101.67)]
+
+// A stretch outside the running range bars nothing, even if it comes right up to it.
+expect bands_of(discs("0 781.10")).is_empty()
+expect bands_of(discs("1101.67 2000")).is_empty()
+
+// Rest isn't judged.
+expect bands_of(discs("0 0", limit: 40.0)).is_empty()
+expect bands_of(discs("0 0.01", limit: 40.0)) == [(0, 0.01)]
+
+test "a stretch is left out just if resonances bar all that it does, with no gap" {
+  (ranges, is_listed): (List<(Rpm, Rpm)>, Bool) = each(
+    ([(781.10, 1101.67)], false),
+    ([(900, 1200), (700, 900)], false),
+    ([(781.11, 1200)], true),
+    ([(700, 1101.66)], true),
+    ([(700, 900), (900.01, 1200)], true),
+  )
+  found = bands_of(discs("0 2000"), ranges.map(((low, high)) => SpeedRange { low, high }))
+  expect found.size == if is_listed { 1 } else { 0 }
+  expect found.all(band => band == (781.10, 1101.67))
+}
+
+test "a train with no modes can be overloaded at every speed, unless it has no shaft" {
+  (joint, expected): (Str, List<(Rpm, Rpm)>) =
+    each(("shaft s a b 1e4\ndamping 2 s\nlimit 99 s", [(0, 9000)]), ("mesh a 20 b 30", []))
+  expect bands_of("speed a 0 9000\nmass a 2\nmass b 0\ntorque 1 100 b\n{joint}") == expected
+}
+
+test "a load that's level over many powers of ten is judged to one part in a million" {
+  (share, is_overload) = each((0.9999991, true), (0.9999989, false))
+  at_rest = 50.0 / F64(1).hypot(0.04)
+  level = discs("0 1000000000", limit: at_rest / share).replace("torque 1 ", "torque 1e-20 ")
+  expect bands_of(level).map(band => band.1) == if is_overload { [1000000000] } else { [] }
+}
