@@ -829,6 +829,20 @@ const tuned_damper = """
 
 test "an overload between two harmless resonances is barred" with scenarios {
   expected = """
+    Resonances, by the speed of engine
+          rpm  mode  pulses from  per turn  shaft     load (N m)  own part (N m)  of limit  bars
+       864.73     1  engine              1  coupling     299.085         299.085     74.8%  nothing
+      1012.86     2  engine              1  coupling     335.712         335.712     83.9%  nothing
+
+    Highest loads at those resonances
+      shaft     load (N m)  of limit      rpm
+      coupling     335.712     83.9%  1012.86
+      rubber       37.5386      9.4%  1012.86
+
+    Overloads that bar further speeds of engine
+      shaft     of limit  bars
+      coupling    175.6%  889.80 to 998.24
+
     Barred speeds of engine from 600.00 to 1500.00 rpm, with a margin of 10%
       889.80  to  998.24  overload
     """
@@ -840,8 +854,123 @@ fn weak_coupling(speeds: Str, limit: Int = 150) -> Text {
   motor_and_pump(speeds, "torque 1 100 motor\ndamping 2 coupling\nlimit {limit} coupling\n")
 }
 
-test "an overload outside a margin is barred" with scenarios {
-  (top, row) = each((850, "781.10  to  850.00  overload"), (1500, "781.10  to  1101.67  mode 1"))
-  expected = "Barred speeds of motor from 300.00 to {top}.00 rpm, with a margin of 10%\n  {row}"
-  with_tool(() => expect_report_ending("-", weak_coupling("300 {top}"), expected))
+test "an overload is barred where no margin reaches the running range" with scenarios {
+  expected = """
+    Modes
+      mode       Hz  strains most
+         1  15.9155  coupling (100.0% of the strain energy)
+
+    Overloads that bar further speeds of motor
+      shaft     of limit  bars
+      coupling    157.6%  781.10 to 850.00
+
+    Barred speeds of motor from 300.00 to 850.00 rpm, with a margin of 10%
+      781.10  to  850.00  overload
+    """
+  with_tool(() => expect_report_ending("-", weak_coupling("300 850"), expected))
+}
+
+test "an overload that goes beyond a margin is barred, and listed whole" with scenarios {
+  expected = """
+    Resonances, by the speed of motor
+         rpm  mode  pulses from  per turn  shaft     load (N m)  own part (N m)  of limit  bars
+      954.93     1  motor               1  coupling        1250            1250    833.3%  859.43 to 1050.43
+
+    Highest loads at those resonances
+      shaft     load (N m)  of limit     rpm
+      coupling        1250    833.3%  954.93
+
+    Overloads that bar further speeds of motor
+      shaft     of limit  bars
+      coupling    833.3%  781.10 to 1101.67
+
+    Barred speeds of motor from 300.00 to 1500.00 rpm, with a margin of 10%
+      781.10  to  1101.67  mode 1
+    """
+  with_tool(() => expect_report_ending("-", weak_coupling("300 1500"), expected))
+}
+
+test "a stretch is cut off at the running range, and stepped with the other ranges" with scenarios {
+  input = weak_coupling("1060 1500") + "pulses pump 0.7\nstep 25"
+  expected = """
+    Passed on the way up to 1060.00 rpm, by the speed of motor
+         rpm  mode  pulses from  per turn  shaft     load (N m)  own part (N m)  of limit
+      954.93     1  motor               1  coupling        1250            1250    833.3%
+
+    Resonances, by the speed of motor
+          rpm  mode  pulses from  per turn  shaft  load (N m)  own part (N m)  of limit  bars
+      1364.19     1  pump              0.7  -               -               -         -  1227.76 to 1500.00
+
+    Overloads that bar further speeds of motor
+      shaft     of limit  bars
+      coupling    141.5%  1060.00 to 1101.67
+
+    Barred speeds of motor from 1060.00 to 1500.00 rpm, with a margin of 10%, in steps of 25.00 rpm
+      1060.00  to  1125.00  overload
+      1225.00  to  1500.00  mode 1
+    """
+  with_tool(() => expect_report_ending("-", input, expected))
+}
+
+test "a stretch that begins at 0.01 rpm bars from rest" with scenarios {
+  expected = """
+    Overloads that bar further speeds of motor
+      shaft     of limit  bars
+      coupling   3125.0%  0.00 to 1432.20
+
+    Barred speeds of motor from 0.00 to 1500.00 rpm, with a margin of 10%
+      0.00  to  1432.20  mode 1
+    """
+  with_tool(() => expect_report_ending("-", weak_coupling("0 1500", limit: 40), expected))
+}
+
+test "a stretch that's within its margin isn't listed" with scenarios {
+  input = """
+    # One overload is within its margin, and the other goes beyond it.
+    speed pump 900 2400
+    margin 3
+    mass engine 1.8
+    mass wheel 0.12
+    mass pinion 0.01
+    mass pump 0.35
+    mass fan_gear 0
+    mass fan 0.6
+    shaft coupling engine wheel 45000
+    shaft pump_shaft pinion pump 60000
+    shaft fan_shaft fan_gear fan 9000
+    mesh wheel 61 pinion 37
+    mesh wheel 61 fan_gear 73
+    fires engine 0 180 360 540
+    torque 2 40 engine
+    torque 4 5 engine
+    torque 5 12 pump
+    damping 6 coupling
+    damping 1 pump_shaft fan_shaft
+    limit 1600 coupling
+    limit 250 pump_shaft
+    limit 700 fan_shaft
+    """
+  expected = """
+    Resonances, by the speed of pump
+          rpm  mode  pulses from  per turn  shaft       load (N m)  own part (N m)  of limit  bars
+       937.42     2  engine              4  fan_shaft      260.186         8.87219     37.2%  nothing
+       996.11     1  engine              2  fan_shaft      1094.84         1090.08    156.4%  966.22 to 1025.99
+      1874.83     2  engine              2  pump_shaft     343.056         339.477    137.2%  1818.58 to 1931.08
+      2412.16     3  pump                5  pump_shaft     76.5453         26.9656     30.6%  nothing
+
+    Highest loads at those resonances
+      shaft       load (N m)  of limit      rpm
+      coupling       778.655     48.7%   996.11
+      pump_shaft     343.056    137.2%  1874.83
+      fan_shaft      1094.84    156.4%   996.11
+
+    Overloads that bar further speeds of pump
+      shaft       of limit  bars
+      pump_shaft    137.2%  1790.94 to 1957.58
+
+    Barred speeds of pump from 900.00 to 2400.00 rpm, with a margin of 3%
+       966.22  to  1025.99  mode 1
+      1790.94  to  1957.58  mode 2
+    """
+  with_tool(() => expect_report_ending("-", input, expected))
 }

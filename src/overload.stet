@@ -9,8 +9,12 @@ import ./train { SpeedRange, Train }
 // A clear gap may go unseen, and so be barred, if it's narrower than one part in this of its speed.
 const gap_parts = 1000
 
-// An unbroken run of overloaded speeds. `band` is the speeds that it bars.
-pub data Stretch { band: SpeedRange }
+// A stretch's highest share is found to within this part of it, which is far closer than a tie.
+const peak_precision = 1e-9
+
+// An unbroken run of overloaded speeds. `band` is the speeds that it bars, and `shaft` is the one
+// that reaches the highest `share` of its limit in it.
+pub data Stretch { band: SpeedRange, shaft: Size, share: F64 }
 
 // Returns the stretches that bar some speed which the `resonant` bands don't, slowest first.
 pub fn find(
@@ -33,7 +37,8 @@ pub fn find(
     if run.is_empty() { continue }
     band = band_of(run, train.running)
     if already.any(range => range.low <= band.low and band.high <= range.high) { continue }
-    found.push(Stretch { band })
+    (shaft, share) = highest_share(driven, run)
+    found.push(Stretch { band, shaft, share })
   }
 
   found
@@ -70,4 +75,33 @@ fn band_of(run: [Trial], running: SpeedRange) -> SpeedRange {
     low: if first > running.low { first - hundredth } else { running.low },
     high: if last < running.high { last + hundredth } else { running.high },
   }
+}
+
+// Returns the shaft that reaches the highest share of its limit in this run, and that share.
+fn highest_share(driven: Sweep, run: [Trial]) -> (Size, F64) {
+  var trials = copy run
+  loop {
+    peaks = List.filled_by(run[0].shares.size, shaft => {
+      trials.map(trial => trial.shares[shaft]).max() else panic("a run has a trial")
+    })
+
+    highest = peaks.max() else panic("there's a shaft")
+    if not driven.look_closer(
+      edit trials,
+      (low, high) => may_hide_a_peak(low, high, peaks, highest),
+    ) {
+      shaft = loads.first_highest(peaks)
+      return (shaft, peaks[shaft])
+    }
+  }
+}
+
+// Says that a shaft may pass its own peak between these two, and go high enough to win or to tie.
+fn may_hide_a_peak(low: Trial, high: Trial, peaks: [F64], highest: F64) -> Bool {
+  for shaft, peak in peaks {
+    ceiling = sweep.ceiling(low, high, shaft)
+    if ceiling > peak * (1.0 + peak_precision) and loads.reaches(ceiling, highest) { return true }
+  }
+
+  false
 }

@@ -42,6 +42,31 @@ test "the stretches are those that trying every speed finds" (seed: Int) {
   expect matched == stretches.size
 }
 
+test "a stretch names the first shaft that reaches its highest share, and that share" (seed: Int) {
+  input = every_speed.driven_sample(seed, decades: each(0.0, 1.0, 6.0))
+  tried = every_speed.try_all(input)
+  for stretch in stretches_of(input) {
+    inside = tried.filter(each => stretch.band.low <= each.speed <= stretch.band.high)
+    peaks = List.filled_by(inside[0].shares.size, shaft => {
+      inside.filter(each => each.is_overload()).map(each => each.shares[shaft]).max() else 0.0
+    })
+
+    highest = peaks.max() else 0.0
+    expect stretch.shaft == peaks.find_where(peak => peak >= 0.999999 * highest)
+    expect stretch.share >= 0.999998 and stretch.share.is_near(peaks[stretch.shaft], 1e-8 * highest)
+  }
+}
+
+// Each mass is too light to move the hub, so its shaft peaks at its own speed, 955 or 1003 rpm.
+test "shafts tie even if they peak at different speeds of a stretch" {
+  (limit, shaft) = each((1000.0, 0), (999.9995, 0), (999.998, 1))
+  input = "speed hub 900 1100\nmass hub 1e30\nmass a 1\nmass b 1\ntorque 1 100 a b\n"
+    + "shaft s hub a 1e4\nshaft t hub b 11025\ndamping 4 s t\nlimit 1000 s\nlimit {limit} t"
+  [stretch] = stretches_of(input) else panic("the peaks overlap")
+  expect stretch.shaft == shaft
+  expect stretch.share.is_near(1250.0 / if shaft == 0 { 1000.0 } else { limit }, 1e-8)
+}
+
 // With a limit of 150, the speeds from 781.11 to 1101.66 rpm are overloaded.
 fn discs(speeds: Str, limit: F64 = 150.0) -> Text {
   "speed a {speeds}\nmass a 2\nmass b 2\nshaft s a b 1e4\n"

@@ -26,6 +26,7 @@ pub fn write(found: Analysis, with_shapes: Bool) -> Text {
   if not found.passed.is_empty() { sections.push(passed_list(found)) }
   if not found.resonances.is_empty() { sections.push(resonance_list(found)) }
   if not found.peaks.is_empty() { sections.push(peak_list(found)) }
+  if not found.stretches.is_empty() { sections.push(stretch_list(found)) }
   sections.push(barred_list(found))
   sections.join("\n")
 }
@@ -159,6 +160,16 @@ fn peak_list(found: Analysis) -> Text {
   }
 
   section("Highest loads at those resonances", rows, [:left, :right, :right, :right])
+}
+
+fn stretch_list(found: Analysis) -> Text {
+  var rows: List<List<Text>> = [["shaft", "of limit", "bars"]]
+  for stretch in found.stretches {
+    rows.push([found.train.shafts[stretch.shaft].name, percent(stretch.share), span(stretch.band)])
+  }
+
+  title = "Overloads that bar further speeds of {found.train.reference_name()}"
+  section(title, rows, [:left, :right, :left])
 }
 
 fn barred_list(found: Analysis) -> Text {

@@ -278,6 +278,12 @@ fn Printout.exact_parts(self, rpm: F64) -> List<List<F64>> {
   })
 }
 
+// Returns the highest share of its limit that any shaft has at this speed.
+fn Printout.exact_share(self, rpm: F64, limits: [F64]) -> F64 {
+  parts = @exact_parts(rpm)
+  List.filled_by(limits.size, i => math.sum_of(parts, part => part[i]) / limits[i]).max() else 0.0
+}
+
 // Only the frequencies are the program's own, since the printed ones are too rough at a resonance.
 test "the printed loads are the train's own, and just the overloads bar" (seed: Int) {
   sample = samples.sample(seed, decades: each(0.0, 1.0), gear_loops: 0)
@@ -337,9 +343,20 @@ test "the printed loads are the train's own, and just the overloads bar" (seed: 
     })
   }
 
+  // One hundredth inside an end that isn't cut off, a shaft is at its limit, and at that end none
+  // is.
+  stretches = printed.rows("Overloads that bar further speeds of m{reference}\n")
+  for row in stretches {
+    for (end, inward) in [(value(row[2]), 0.01), (value(row[4]), -0.01)] {
+      if end == printed.low or end == printed.high { continue }
+      expect printed.exact_share(end, limits) < 0.999999
+      expect 0.999999 <= printed.exact_share(end + inward, limits) <= (value(row[1]) + 0.05) / 100.0
+    }
+  }
+
   printed.expect_ranges_to_span(
     printed.rows("Resonances").filter(row => row[8] != "nothing").map(row => row[..4] + row[8..]),
-    found.stretches.map(stretch => (F64(stretch.band.low), F64(stretch.band.high))),
+    stretches.map(row => (value(row[2]), value(row[4]))),
   )
 }
 
