@@ -974,3 +974,11 @@ test "a stretch that's within its margin isn't listed" with scenarios {
     """
   with_tool(() => expect_report_ending("-", input, expected))
 }
+
+test "firing angles on a mass that no torque drives are refused" with scenarios {
+  input = loaded_pumpset.utf8_lossy().replace("fires engine", "fires wheel")
+  message = "resonance: line 19: 'wheel' has firing angles, but no torque line names it\n"
+  with_tool(() => {
+    expect run_command("-", input: input) == CommandResult { exit_code: 1, stderr: message }
+  })
+}
