@@ -47,6 +47,13 @@ pub fn analyze(input: [u8]) -> Analysis {
     parse.parse(input) returns train and identical(result.train, train)
   }
 
+  // If there's a `torque` line, every `fires` line is on a mass that one of them drives.
+  claim if succeeds and not result.train.torques.is_empty() {
+    every index, mass in result.train.masses {
+      mass.firing is none or any torque in result.train.torques { torque.masses.has(index) }
+    }
+  }
+
   claim if succeeds { referred.is_equivalent(result.referred, result.train) }
   claim if succeeds { result.modes.size == result.referred.heavy_body_count() - 1 }
   claim if succeeds { strain.names_all_twins(result.strains, result.modes) }

@@ -45,7 +45,7 @@ fn referred_torques(torque: Torque, train: Train, referred: Referred) -> List<Co
   var on_body = List.filled(referred.body_count, complex.zero)
   for index in torque.masses {
     mass = referred.masses[index]
-    for angle in train.masses[index].cylinders {
+    for angle in train.masses[index].cylinders() {
       phase = -tau * lag(torque.per_turn, angle)
       pulse = Complex { re: phase.cos(), im: phase.sin() }.scaled(torque.size * mass.speed)
       on_body[mass.body] = on_body[mass.body].plus(pulse)

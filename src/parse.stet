@@ -1,8 +1,8 @@
 // Reads a train from its file, which has one statement on each line, in any order.
 import unicode
 import ./train {
-  Damping, FiringAngle, Margin, Mass, Mesh, Pulses, Quantity, Refusal, Rpm, Shaft, SpeedRange, Step,
-  Teeth, Torque, Train,
+  Damping, Firing, FiringAngle, Margin, Mass, Mesh, Pulses, Quantity, Refusal, Rpm, Shaft,
+  SpeedRange, Step, Teeth, Torque, Train,
 }
 
 const default_margin: Margin = 10.0
@@ -28,7 +28,6 @@ type Statement { line: Int, keyword: Keyword, words: List<Text> }
 type Draft {
   masses: List<Mass> = [],
   mass_by_name: Map<Text, Size> = Map(),
-  fired_masses: Set<Size> = Set(),
   shafts: List<Shaft> = [],
   meshes: List<Mesh> = [],
   speed: (Size, SpeedRange)? = none,
@@ -194,11 +193,12 @@ fn Draft.add_torque(edit self, statement: Statement) {
 fn Draft.set_cylinders(edit self, statement: Statement) {
   [name, _, ..] = statement.words else fail statement.wrong_form()
   mass = @find_mass(statement, name)
-  if not @fired_masses.add(mass) {
+  if @masses[mass].firing is not none {
     fail statement.refusal("'{name}' already has its firing angles")
   }
 
-  @masses[mass].cylinders = statement.words[1..].map(word => statement.firing_angle(word))
+  angles = statement.words[1..].map(word => statement.firing_angle(word))
+  @masses[mass].firing = Firing { line: statement.line, angles }
 }
 
 fn Draft.set_damping(edit self, statement: Statement) {

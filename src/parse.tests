@@ -105,7 +105,7 @@ test "reads firing angles, dampings and limits, even above the parts that they n
   read = parse(
     "fires b 0 720 90.5 90.5\ndamping 0.1 t\ndamping 25 s\nlimit 1e30 t s\n{two_shafts}{two_masses}"
   )
-  expect read.masses.map(mass => mass.cylinders) == [[0.0], [0.0, 720.0, 90.5, 90.5]]
+  expect read.masses.map(mass => mass.cylinders()) == [[0.0], [0.0, 720.0, 90.5, 90.5]]
   expect read.shafts[0].damping == 25.0 and read.shafts[1].damping == 0.1
   expect read.shafts.all(shaft => shaft.limit == 1e30)
 }

@@ -28,8 +28,15 @@ pub fn SpeedRange.overlaps(self, other: SpeedRange) -> Bool {
   @low <= other.high and other.low <= @high
 }
 
+// A `fires` line, which has an angle for each cylinder.
+pub data Firing { line: Int, angles: List<FiringAngle> }
+
 // `inertia` is in kg m^2, and is none for a gear or a joint that's too light to count.
-pub data Mass { line: Int, name: Text, inertia: Quantity?, cylinders: List<FiringAngle> = [0.0] }
+pub data Mass { line: Int, name: Text, inertia: Quantity?, firing: Firing? = none }
+
+pub fn Mass.cylinders(self) -> List<FiringAngle> {
+  if @firing is some(firing) { firing.angles } else { [0.0] }
+}
 
 // `stiffness` is in N m/rad. `limit` is the vibratory torque that it may carry, in N m.
 pub data Shaft {
