@@ -19,6 +19,7 @@
 13. A step changes nothing in the report above the last table.
 14. At a running speed that isn't barred, the `torque` lines never take a shaft beyond 100.1% of its limit.
 15. Every stretch that's listed holds a real overload.
+16. In a file with a `torque` line, firing angles are never silently ignored.
 
 ## Other rules
 - A barred range includes both ends. They're rounded outward to 0.01 rpm, and cut off at the running range. For a very slow machine, refer the train to a faster shaft.
@@ -29,6 +30,7 @@
 - Lines end in LF or CR LF. A comment that goes on past any other line break, or any control character but a tab, is refused, since it could hide a statement.
 - A pulse count that `pulses` gives twice for one mass counts once. A `torque` line with the same count has its own rows.
 - `fires`, `damping` and `limit` lines are checked even in a file with no `torque` line, where they change nothing. Two cylinders may fire at the same angle.
+- A `fires` line that no `torque` line uses is only refused if the file has no other mistake. If there are several, the first is named.
 - A part that agrees with a billionth of its shaft's limit to one part in a million isn't below it, and so counts. A part that counts as 0 adds nothing to its shaft's load.
 - A shaft ties for the highest share, or a row for the highest load, if it agrees with the very highest. The figures that are printed are those of the shaft or row that wins the tie.
 - Shafts whose shares of the strain energy agree to one part in a million are all named.

@@ -1,5 +1,6 @@
 // Takes a train's file through every step. It either refuses the train or has all of the results.
 import ./barred
+import ./loads
 import ./modes { Mode }
 import ./overload { Stretch }
 import ./parse
@@ -119,6 +120,7 @@ pub fn analyze(input: [u8]) -> Analysis {
 
   entered = parse.parse(input)
   equivalent = referred.refer(entered)
+  loads.check_firing(entered)  // This comes last, so that any other mistake is reported first.
   found = modes.solve(equivalent)
   resonances = resonance.find(entered, equivalent, found)
   passed = resonance.find_passed(entered, equivalent, found)
