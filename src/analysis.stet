@@ -26,6 +26,7 @@ pub fn analyze(input: [u8]) -> Analysis {
   claim if succeeds { barred.is_sorted_and_apart(result.barred) }
   claim if succeeds {
     barring = result.resonances.filter(each => each.bars()).map(each => each.band)
+      + result.stretches.map(each => each.band)
     barred.covers_all(result.barred, barring)
       and if result.train.step is some(step) {
         barred.is_rounding_of(result.barred, barring, step, result.train.running)
@@ -71,7 +72,7 @@ pub fn analyze(input: [u8]) -> Analysis {
   }
 
   // Whatever resonances are listed, a speed is barred when some pulses are near some mode, and
-  // aren't harmless there. Only a step bars any other.
+  // aren't harmless there, or when a stretch bars it. Only a step bars any other.
   claim if succeeds {
     every speed: Rpm {
       is_harmful = any mode in result.modes {
@@ -81,11 +82,18 @@ pub fn analyze(input: [u8]) -> Analysis {
         }
       }
 
-      if is_harmful or result.train.step is none {
-        barred.covers(result.barred, speed) == is_harmful
+      is_in_stretch = barred.covers(result.stretches.map(each => each.band), speed)
+      if is_harmful or is_in_stretch or result.train.step is none {
+        barred.covers(result.barred, speed) == (is_harmful or is_in_stretch)
       }
     }
   }
+
+  claim if succeeds {
+    every stretch in result.stretches { overload.is_real(stretch, result.train, result.referred) }
+  }
+
+  claim if succeeds and result.train.torques.is_empty() { result.stretches.is_empty() }
 
   // No speed is left clear beside a resonance that takes a shaft to its limit, or one of unknown
   // strength.

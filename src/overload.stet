@@ -4,7 +4,7 @@ import ./loads
 import ./modes { Mode }
 import ./referred { Referred }
 import ./sweep { Sweep, Trial, hundredth }
-import ./train { SpeedRange, Train }
+import ./train { Rpm, SpeedRange, Train }
 
 // A clear gap may go unseen, and so be barred, if it's narrower than one part in this of its speed.
 const gap_parts = 1000
@@ -16,6 +16,15 @@ const peak_precision = 1e-9
 // that reaches the highest `share` of its limit in it.
 pub data Stretch { band: SpeedRange, shaft: Size, share: F64 }
 
+// It bars only running speeds, and at one of them a shaft really is overloaded.
+pub spec fn is_real(stretch: Stretch, train: Train, referred: Referred) -> Bool {
+  train.running.low <= stretch.band.low
+    and stretch.band.high <= train.running.high
+    and any speed: Rpm {
+      stretch.band.low <= speed <= stretch.band.high and sweep.is_overloaded(speed, train, referred)
+    }
+}
+
 // Returns the stretches that bar some speed which the `resonant` bands don't, slowest first.
 pub fn find(
   train: Train,
@@ -23,19 +32,29 @@ pub fn find(
   modes: [Mode],
   resonant: [SpeedRange],
 ) -> List<Stretch> {
+  claim every stretch in result { is_real(stretch, train, referred) }
+  claim if train.torques.is_empty() { result.is_empty() }
+
   if train.torques.is_empty() or train.shafts.is_empty() or train.running.high < hundredth {
     return []
   }
 
   driven = Sweep(train, referred)
   var trials = driven.survey(modes)
-  while driven.look_closer(edit trials, (low, high) => may_hide_an_edge(low, high)) {}
+  loop {
+    invariant every trial in trials { sweep.is_sound(trial, train, referred) }
+
+    if not driven.look_closer(edit trials, (low, high) => may_hide_an_edge(low, high)) { break }
+  }
 
   already = barred.merge(resonant)
   var found = List<Stretch>()
   for run in trials.split_where(trial => not trial.is_overload) {
+    invariant every stretch in found { is_real(stretch, train, referred) }
+
     if run.is_empty() { continue }
-    band = band_of(run, train.running)
+    prove sweep.is_overloaded(run[0].speed, train, referred)
+    band = band_of(SpeedRange { low: run[0].speed, high: run[run.size - 1].speed }, train.running)
     if already.any(range => range.low <= band.low and band.high <= range.high) { continue }
     (shaft, share) = highest_share(driven, run)
     found.push(Stretch { band, shaft, share })
@@ -68,12 +87,11 @@ fn may_hide_a_stretch(low: Trial, high: Trial) -> Bool {
   false
 }
 
-// Returns the run's speeds and one more on each side, as far as the running range goes.
-fn band_of(run: [Trial], running: SpeedRange) -> SpeedRange {
-  (first, last) = (run[0].speed, run[run.size - 1].speed)
+// Returns these speeds and one more on each side, as far as the running range goes.
+fn band_of(speeds: SpeedRange, running: SpeedRange) -> SpeedRange {
   SpeedRange {
-    low: if first > running.low { first - hundredth } else { running.low },
-    high: if last < running.high { last + hundredth } else { running.high },
+    low: if speeds.low > running.low { speeds.low - hundredth } else { running.low },
+    high: if speeds.high < running.high { speeds.high + hundredth } else { running.high },
   }
 }
 

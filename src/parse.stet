@@ -45,6 +45,8 @@ pub fn parse(input: [u8]) -> Train {
 
   var draft = Draft {}
   for statement in statements.sorted_by(statement => statement.keyword.round) {
+    invariant draft.pulses.all_distinct(pulses => pulses)
+
     // A `torque` line gets the next position, so even a repeat differs from all earlier pulses.
     invariant every pulses in draft.pulses {
       if pulses.torque is some(torque) { torque < draft.torques.size }

@@ -4,7 +4,7 @@
 // smooth. Away from the resonances they change slowly, and even near one they have no detail that's
 // much finer than the least damping, as a share of the speed. So a survey that's finer than that
 // can measure how sharply they bend, and that limits how far a load can stray between two trials.
-import ./loads { Twists }
+import ./loads { Loading, Twists }
 import ./modes { Mode }
 import ./referred { Referred }
 import ./resonance
@@ -33,15 +33,41 @@ pub data Pace { slope: F64, bend: F64 }
 // Each shaft has its load as a share of its limit, and a Pace that holds as far as the next trial.
 pub data Trial { speed: Rpm, shares: List<F64>, is_overload: Bool, paces: List<Pace> }
 
-pub type Sweep { train: read Train, referred: read Referred, driven: List<Network> }
+pub type Sweep {
+  pub readonly train: read Train,
+  pub readonly referred: read Referred,
+  driven: List<Network>,
+}
+  claim identical(@driven, loads.networks(@train, @referred))
+
+// Says that the train can run at this speed, and that some shaft's load reaches its limit there.
+pub spec fn is_overloaded(speed: Rpm, train: Train, referred: Referred) -> Bool {
+  max(train.running.low, hundredth) <= speed <= train.running.high
+    and loads.overloads(fresh_loading(speed, train, referred).loads, train.shafts)
+}
+
+// This is only for claims. The program shares the networks among its trials.
+fn fresh_loading(speed: Rpm, train: Train, referred: Referred) -> Loading {
+  twists = loads.twists_at(F64(speed), train, referred, loads.networks(train, referred))
+  loads.from_twists(twists, own: 0, train, referred)
+}
+
+// It's at a running speed, and says rightly whether that's overloaded.
+pub spec fn is_sound(trial: Trial, train: Train, referred: Referred) -> Bool {
+  max(train.running.low, hundredth) <= trial.speed <= train.running.high
+    and trial.is_overload == is_overloaded(trial.speed, train, referred)
+}
 
 pub fn Sweep.new(train: Train, referred: Referred) -> Sweep {
+  claim identical(result.train, train) and identical(result.referred, referred)
+
   Sweep { train, referred, driven: loads.networks(train, referred) }
 }
 
 // Returns trials from 0.01 rpm or the low speed to the high speed, slowest first.
 pub fn Sweep.survey(self, modes: [Mode]) -> List<Trial> {
   require @train.running.high >= hundredth
+  claim every trial in result { is_sound(trial, @train, @referred) }
 
   resonant = @train.pulses
     .filter(pulses => pulses.torque is not none)
@@ -51,6 +77,9 @@ pub fn Sweep.survey(self, modes: [Mode]) -> List<Trial> {
   var trials = List<Trial>(), speed = max(@train.running.low, hundredth)
   var twists = @twists_at(F64(speed))
   while speed < @train.running.high {
+    invariant identical(twists, @twists_at(F64(speed)))
+    invariant every trial in trials { is_sound(trial, @train, @referred) }
+
     next = speed + min(stride(F64(speed), resonant, damping), @train.running.high - speed)
     ahead = @twists_at(F64(next))
     paces = if next - speed > hundredth { @paces(speed, twists, next, ahead) } else { [] }
@@ -101,6 +130,10 @@ pub fn Sweep.look_closer(
   edit trials: List<Trial>,
   leave_doubt: fn(Trial, Trial) -> Bool,
 ) -> Bool {
+  claim if every trial in old trials { is_sound(trial, @train, @referred) } {
+    every trial in trials { is_sound(trial, @train, @referred) }
+  }
+
   count = trials.size
   var closer = List<Trial>()
   for high in replace(edit trials, []) {
