@@ -6,8 +6,13 @@ import ./referred { Referred }
 import ./sweep { Sweep, Trial, hundredth }
 import ./train { Rpm, SpeedRange, Train }
 
-// A clear gap may go unseen, and so be barred, if it's narrower than one part in this of its speed.
+// A clear gap is barred if it's narrower than one part in this of its speed.
 const gap_parts = 1000
+
+// No stretch is looked for between clear speeds that are within one part in this of each other.
+// That's 100 times finer than the least damping, so a load could only rise by 0.1% of its limit
+// between them if they were in a narrow gap, which is barred anyway.
+const finest_parts = 100_000
 
 // A stretch's highest share is found to within this part of it, which is far closer than a tie.
 const peak_precision = 1e-9
@@ -44,6 +49,7 @@ pub fn find(
   loop {
     invariant every trial in trials { sweep.is_sound(trial, train, referred) }
 
+    trials = without_narrow_gaps(trials)
     if not driven.look_closer(edit trials, (low, high) => may_hide_an_edge(low, high)) { break }
   }
 
@@ -63,6 +69,42 @@ pub fn find(
   found
 }
 
+// Drops the clear trials between overloads that are close together. Where torques cancel and a
+// limit is tiny, rounding alone can make speeds overloaded at random, and sorting them out would
+// never end.
+fn without_narrow_gaps(take trials: List<Trial>) -> List<Trial> {
+  claim every trial in result { is_among(trial, old trials) }
+
+  var kept = List<Trial>(), last_overload: Size? = none
+  for trial in take trials {
+    invariant every each in kept { is_among(each, old trials) }
+
+    if trial.is_overload {
+      if last_overload is some(at) and are_close(kept[at], trial, gap_parts) {
+        dropped = kept.split_off(at + 1)
+        kept[at].paces = sweep.widest_paces(kept[at], dropped)
+      }
+
+      last_overload = kept.size
+    }
+
+    kept.push(trial)
+  }
+
+  kept
+}
+
+spec fn is_among(trial: Trial, trials: [Trial]) -> Bool {
+  any other in trials {
+    other.speed == trial.speed and other.is_overload == trial.is_overload
+  }
+}
+
+// Says that these are no more than one part in `parts` apart.
+fn are_close(low: Trial, high: Trial, parts: Int) -> Bool {
+  high.speed - low.speed <= low.speed.div(parts, :floor)
+}
+
 // Says that a stretch that matters may begin or end between these two.
 fn may_hide_an_edge(low: Trial, high: Trial) -> Bool {
   if low.is_overload != high.is_overload { return true }
@@ -70,7 +112,7 @@ fn may_hide_an_edge(low: Trial, high: Trial) -> Bool {
 }
 
 fn may_hide_a_gap(low: Trial, high: Trial) -> Bool {
-  if high.speed - low.speed <= low.speed.div(gap_parts, :floor) { return false }
+  if are_close(low, high, gap_parts) { return false }
   for shaft, _ in low.shares {
     if loads.reaches(sweep.floor(low, high, shaft), 1.0) { return false }
   }
@@ -78,8 +120,8 @@ fn may_hide_a_gap(low: Trial, high: Trial) -> Bool {
   true
 }
 
-// A clear speed's shares are a millionth or more below 1, so a close enough look settles this.
 fn may_hide_a_stretch(low: Trial, high: Trial) -> Bool {
+  if are_close(low, high, finest_parts) { return false }
   for shaft, _ in low.shares {
     if sweep.ceiling(low, high, shaft) > 1.0 { return true }
   }

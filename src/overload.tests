@@ -112,3 +112,33 @@ test "a load that's level over many powers of ten is judged to one part in a mil
   level = discs("0 1000000000", limit: at_rest / share).replace("torque 1 ", "torque 1e-20 ")
   expect bands_of(level).map(band => band.1) == if is_overload { [1000000000] } else { [] }
 }
+
+// The ring all but cancels the coupling's load at 905.94 rpm. A limit of 5 leaves 905.88 to 906.00
+// below it, and one of 6 leaves 905.34 to 906.55.
+test "a clear gap is barred just if it's narrower than 0.1% of its speed" {
+  (limit, expected): (Int, List<(Rpm, Rpm)>) =
+    each((5, [(890, 920)]), (6, [(890, 905.34), (906.55, 920)]))
+  input = "speed a 890 920\nmass a 2\nmass b 2\nmass ring 0.1\ntorque 1 100 a\n"
+    + "shaft s a b 1e4\nshaft t a ring 900\ndamping 1 s\ndamping 0.1 t\n"
+    + "limit {limit} s\nlimit 1e9 t"
+  expect bands_of(input) == expected
+}
+
+// By symmetry s2 carries nothing, but its limit is far below what rounding leaves.
+test "the search ends even where rounding overloads speeds at random" {
+  input = """
+    speed m0 0 92233720368547758.07
+    mass m0 5.423307164321717e-06
+    mass m1 4302026129643.894
+    mass m2 4302026129643.894
+    shaft s0 m0 m1 97976.57777612966
+    shaft s1 m0 m2 97976.57777612966
+    shaft s2 m1 m2 8895676311021.467
+    torque 1 486.4494419830456 m1 m2
+    damping 25 s0 s1
+    damping 0.1 s2
+    limit 1e9 s0 s1
+    limit 1e-30 s2
+    """
+  expect stretches_of(input).all(stretch => stretch.shaft == 2)
+}

@@ -31,6 +31,7 @@ pub const hundredth: Rpm = 0.01
 pub data Pace { slope: F64, bend: F64 }
 
 // Each shaft has its load as a share of its limit, and a Pace that holds as far as the next trial.
+// There are no Paces if there's no speed before that.
 pub data Trial { speed: Rpm, shares: List<F64>, is_overload: Bool, paces: List<Pace> }
 
 pub type Sweep {
@@ -159,6 +160,19 @@ fn Sweep.trial(self, speed: Rpm, twists: [Twists], take paces: List<Pace>) -> Tr
   loading = loads.from_twists(twists, own: 0, @train, @referred)
   shares = List.filled_by(loading.loads.size, i => loads.share(loading.loads[i], @train.shafts[i]))
   Trial { speed, shares, is_overload: loading.is_overload, paces }
+}
+
+// Returns Paces for the first trial that still hold if the later ones are dropped.
+pub fn widest_paces(first: Trial, later: [Trial]) -> List<Pace> {
+  var paces = copy first.paces
+  for trial in later {
+    for shaft, pace in trial.paces {
+      edit widest = paces[shaft]
+      widest = Pace { slope: max(widest.slope, pace.slope), bend: max(widest.bend, pace.bend) }
+    }
+  }
+
+  paces
 }
 
 // Returns the highest share that a shaft can have between two trials that are next to each other.
