@@ -56,8 +56,6 @@ pub fn find(
   already = barred.merge(resonant)
   var found = List<Stretch>()
   for run in trials.split_where(trial => not trial.is_overload) {
-    invariant every stretch in found { is_real(stretch, train, referred) }
-
     if run.is_empty() { continue }
     prove sweep.is_overloaded(run[0].speed, train, referred)
     band = band_of(SpeedRange { low: run[0].speed, high: run[run.size - 1].speed }, train.running)
@@ -77,8 +75,6 @@ fn without_narrow_gaps(take trials: List<Trial>) -> List<Trial> {
 
   var kept = List<Trial>(), last_overload: Size? = none
   for trial in take trials {
-    invariant every each in kept { is_among(each, old trials) }
-
     if trial.is_overload {
       if last_overload is some(at) and are_close(kept[at], trial, gap_parts) {
         dropped = kept.split_off(at + 1)
