@@ -69,4 +69,18 @@ awk -v count=$count '
 # Above its highest mode, the far end's load falls by many powers of ten for each 1% of speed.
 chain 90000000000000000 1e30 2 299 1e-30 > steep
 timeout 120 "$PROGRAM" steep > report
-tail -n 1 report | grep -q '^  0.00  to  41738449[0-9]\{9\}\.[0-9]*  modes 1, 2, '
+
+# Only the slowest line counts there. Holzer's method works back from the far end to its torque.
+tail -n 1 report | awk -v count=$count '
+  function share(rpm,   square, i, angle_re, angle_im, re, im) {
+    square = (rpm * atan2(0, -1) / 60) ^ 2 / 1e30
+    angle_re = 1
+    for (i = 0; i < count; i++) {
+      re += square * angle_re
+      im += square * angle_im
+      angle_re -= (re + 0.04 * im) / 1.0016
+      angle_im -= (im - 0.04 * re) / 1.0016
+    }
+    return 10 * square / sqrt(1.0016 * (re ^ 2 + im ^ 2)) / 1e-30
+  }
+  $1 != 0 || (share($3) - 0.999999) ^ 2 > 1e-16 { print "wrong range: " $1 " to " $3; exit 1 }'
