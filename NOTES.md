@@ -23,7 +23,9 @@
 
 ## Other rules
 - A barred range includes both ends. They're rounded outward to 0.01 rpm, and cut off at the running range. For a very slow machine, refer the train to a faster shaft.
-- A step only widens ranges that are barred without it. A margin that's wholly outside the running range isn't rounded into it, and a range that grows over a harmless resonance doesn't gain its mode.
+- A step only widens ranges that are barred without it. A margin that's wholly outside the running range isn't rounded into it.
+- A range that a step or a stretch takes over a harmless resonance doesn't gain its mode.
+- Only running speeds count toward a stretch, so its share is the highest within the running range, and overloads that stop just short of the range bar nothing.
 - A resonance just outside the running range is listed under Resonances if its margin reaches in.
 - A resonance is passed if its own speed, before any rounding, is below the low speed. So one at 954.9297 rpm is passed on the way up to 954.93, though the two print alike. Above 7e13 rpm, where a float can't tell hundredths apart, one at the low speed also counts as passed if rounding puts its whole margin below the range.
 - Both tables of resonances come slowest first. Ties go by mode, and then by the order of the `pulses` and `torque` lines in the file. Speeds that agree to one part in 10¹² tie. In a run of close speeds, that's measured from the slowest.

@@ -1,6 +1,6 @@
 # Drivetrain Resonance Finder
 
-A command that finds the twisting vibration modes of a branched, geared drivetrain, and lists the running speeds to avoid. It refers everything to one shaft, solves for frequencies and mode shapes, and finds where each machine's pulses meet them. If you know how strong the pulses are, it bars only the resonances that overload a shaft.
+A command that finds the twisting vibration modes of a branched, geared drivetrain, and lists the running speeds to avoid. It refers everything to one shaft, solves for frequencies and mode shapes, and finds where each machine's pulses meet them. If you know how strong the pulses are, it bars only the resonances that overload a shaft, and any other speeds that do.
 
     stet build -o tmp/resonance
     tmp/resonance examples/pumpset.txt
@@ -54,7 +54,7 @@ Write one statement on each line, in any order. A name is one word, and `#` begi
 | `mesh MASS TEETH MASS TEETH` | Two gears in mesh, which turn opposite ways. End the line with `internal` if they turn the same way, as a ring gear and its pinion do. |
 | `pulses MASS PER_TURN...` | How many pulses a machine makes in one of its own turns, such as `2` or `0.5`. List each harmonic that matters. |
 | `torque PER_TURN SIZE MASS...` | Pulses of known strength. Each cylinder on each of these masses gets a sinusoidal torque with an amplitude of SIZE N m. The masses must have the same speed ratio, sign included. Every line counts, even a repeat. |
-| `fires MASS DEGREES...` | The firing angle of each cylinder on a mass, from 0 to 720. A cylinder lags in phase by PER_TURN × DEGREES. Without this line, a mass has one cylinder, at 0. |
+| `fires MASS DEGREES...` | The firing angle of each cylinder on a mass, from 0 to 720. A cylinder lags in phase by PER_TURN × DEGREES. Without this line, a mass has one cylinder, at 0. In a file with a `torque` line, one of those has to name this mass. |
 | `damping PERCENT SHAFT...` | These shafts' damping, from 0.1 to 25 percent of critical. In vibration, a stiffness k acts as k × (1 + 2i × PERCENT/100). Modes and resonant speeds stay undamped. |
 | `limit TORQUE SHAFT...` | The vibratory torque that each of these shafts may carry, in N m. |
 | `speed MASS LOW HIGH` | The mass that everything is referred to, and its running range in rpm. This line is required. |
@@ -69,7 +69,7 @@ A file with no `pulses` or `torque` lines is accepted, so that you can see the m
 
 A file needn't mark its end. One that's cut short is taken as whole if what's left makes a train, and any pulses that it lost bar nothing and add no load.
 
-There's no limit on the number of masses, but the time grows as its cube: 300 take half a second, and 1,000 about 25 seconds. With 24 `torque` lines, a chain of 300 takes half a second for 100 resonances, and 5 seconds for all 7,176. A chain of 1,000 takes 70 seconds for all of its 23,976.
+There's no limit on the number of masses, but the time grows as its cube: 300 take half a second, and 1,000 about 25 seconds. With 24 `torque` lines, a chain of 300 takes a second for 100 resonances, and 5 seconds for all 7,176, or 15 with the least damping. A chain of 1,000 takes 70 seconds for all of its 23,976.
 
 ## Loads
 
@@ -96,9 +96,26 @@ Each resonance of a `torque` line is judged at its own speed, even if that's out
 A row gives the shaft with the highest share of its limit, its load, and the part of that from the row's own line. `pulses` add no load, and their rows have `-` there. "Highest loads" covers the `torque` rows under "Resonances", and not those that are only passed.
 
 - **Strengths don't vary with speed.** A line has the same SIZE at every speed, so enter the largest that it has.
-- **Loads are checked only at resonances.** A shaft can be overloaded at a speed that isn't barred: between resonances, or just outside a narrow margin. An overload that's only passed bars nothing either, so read that table too.
+- **Speeds below the running range are checked only at resonances.** An overload that's only passed bars nothing, so read that table too.
 - Loads, limits and shares that agree to one part in a million are equal. On a tie, the first shaft in the file is named, and the slowest speed.
 - A load or a part below a billionth of its shaft's limit counts as 0. Where torques cancel, as in a balanced engine, rounding leaves about 1e-16 of their size, which only shows if a limit is tens of thousands of times smaller than they are.
+
+## Overloads away from a resonance
+
+A shaft can be overloaded outside a margin, or between two harmless resonances. So in a file with a `torque` line, the running speeds are judged too, in whole hundredths of an rpm from 0.01 up. Each unbroken run of overloaded speeds is a *stretch*, whichever shafts it overloads. It bars from 0.01 rpm below its first speed to 0.01 above its last, cut off at the running range, and gets no margin. For a train with a tuned damper, whose two resonances are both harmless, the report ends:
+
+    Overloads that bar further speeds of engine
+      shaft     of limit  bars
+      coupling    175.6%  889.80 to 998.24
+
+    Barred speeds of engine from 600.00 to 1500.00 rpm, with a margin of 10%
+      889.80  to  998.24  overload
+
+A row gives the shaft that reaches the highest share of its limit in the stretch, and that share. A stretch is listed whole, unless resonances already bar all that it does. In the last table, a range names the modes whose resonances bar in it, or reads `overload` if there are none.
+
+The program doesn't try every hundredth, and the search has two limits:
+- It may overlook a stretch that never passes 100.1% of a limit.
+- It bars a clear gap that's narrower than 0.1% of its speed, and lists the stretches on either side as one.
 
 ## Round figures
 
@@ -114,20 +131,23 @@ Each end is rounded **outward** to a multiple of the step, counted from 0 rpm, s
 ## What's proved, and what's tested
 
 The proofs cover the steps between reading the file and printing the report, and don't rule out a crash. **They take the following on trust, since it's only tested:**
-- Reading the file, and choosing which files to refuse, apart from the check on loops below.
+- Reading the file, and choosing which files to refuse, apart from the checks on loops and firing angles below.
 - Working out the frequencies, shapes and loads. That includes making sure that the mode which is left out is the free rotation.
 - The floating-point arithmetic that turns an exact gear ratio and a frequency into a margin's ends, and rounds those outward to 0.01 rpm.
+- That the search for stretches misses none, and puts their ends in the right places.
 - Writing the results as text.
 
 Proved, for every run that gives a report:
 - **Every mode is set against every pulse rate.** If a resonance's margin reaches into the running range, it's listed under "Resonances" with just that part of its margin, even if it's harmless. The figure in its `rpm` column is only tested.
-- **A running speed is barred if it's within the margin of a resonance that isn't harmless.** Without a step, no other speed is.
-- **A resonance that overloads any shaft is never harmless.** It's harmless just when it's from a `torque` line, and no shaft's load reaches its limit there, to one part in a million. This says nothing of the loads at other speeds, so a speed that isn't barred can still overload a shaft (see [Loads](#loads)).
+- **A running speed is barred if it's within the margin of a resonance that isn't harmless, or if a listed stretch bars it.** Without a step, no other speed is.
+- **Every listed stretch holds a real overload:** at some running speed that it bars, a shaft's load reaches its limit, to one part in a million. A file with no `torque` line has no stretches.
+- **A resonance that overloads any shaft is never harmless.** It's harmless just when it's from a `torque` line, and no shaft's load reaches its limit there, to one part in a million.
 - **Every resonance below the running range is listed as passed, just once, at its own speed.** Each row there is a real resonance, and its speed or its whole margin is below the range. (That the margin only matters above 7e13 rpm is only tested.)
 - No resonance falls between the two tables. If its margin holds any speed from rest to the top of the running range, it's in at least one of them. The order of their rows is only tested.
 - Barred ranges are sorted, and no two overlap or touch. They're all in the running range. Without a step, merging them neither bars nor clears any speed.
 - **A step leaves no barred speed clear.** Every end is then a multiple of the step, or an end of the running range. It bars no more than rounding each end outward does.
 - The modes that are picked for a barred range are just those that bar some speed in it, in order and each once. That the report gives each range its own pick is only tested.
+- In a file with a `torque` line, every mass that was read with firing angles is named by one. That the angles then count in its loads is only tested.
 - Gear ratios are exact. None is 0, and that of the mass on the `speed` line is 1.
 - Each inertia and stiffness is referred by the square of its speed ratio, and no inertia is rounded away to 0.
 - Masses move as one body just when a chain of meshes joins them. There's one mode fewer than there are bodies with inertia.
@@ -146,9 +166,11 @@ Only tested, mostly on random trains of up to nine masses, with loops of shafts 
 - Frequencies are right to one part in 10¹², none is missed, and free rotation isn't among them. They're compared with an exact count, on values that span up to 56 powers of ten, and with textbook formulas for up to 400 masses.
 - Shapes obey Newton's law in the real, geared train. On trains without gears or loops, that's also tested for each mass at its own scale, however light it is, apart from modes that blend.
 - The shaft that's named has the largest share of the strain energy, also where modes share a frequency.
-- Without a step, every running speed within the margin of a resonance is barred, and none that's more than 0.01 rpm outside one. This test starts from the speed and works out its pulses, so it doesn't share the proof's formula.
+- With only `pulses` and no step, every running speed within the margin of a resonance is barred, and none that's more than 0.01 rpm outside one. This test starts from the speed and works out its pulses, so it doesn't share the proof's formula.
 - The printed report is read back and compared with the train: its ratios, referred values, frequencies, both tables of resonances, barred ranges and their modes, shapes, and real twists and torques.
 - A step changes nothing in the report above the last table. That table is read back too, and compared with a slow model of rounding and merging, modes included.
 - Loads are those of the real, geared train, whichever mass it's referred to. They're compared with exact arithmetic, to one part in 10⁷ for each shaft, on values that span up to 54 powers of ten, with massless parts, firing angles and modes that blend. A chain of 300 is compared with a textbook formula.
+- **At a running speed that isn't barred, the `torque` lines take no shaft beyond 100.1% of its limit.** The search estimates how sharply the loads can bend between the speeds that it tries, and that isn't proved. It's compared with trying every hundredth, over ranges of 20 rpm with limits just under peaks and just over dips. So are each stretch's ends, its shaft and its share. A chain of 300 is spot-checked against a textbook formula.
+- Which stretches are left out of their table is tested on fixed examples.
 - Which shaft a row names, its own part, the highest loads and the billionth below which a part is 0. The printed figures are read back and compared with exact arithmetic too.
 - Reading the file. Mistakes are tested on fixed examples, and damaged files only for not crashing.
