@@ -1,5 +1,8 @@
 // These tests run the real main on a simulated machine.
 import server/scenarios { CommandResult, run_command, start_command, write_file }
+import ./trains {
+  damped_motor_and_pump, loaded_pumpset, motor_and_pump, pumpset, pumpset_with, tuned_damper,
+}
 
 const two_discs = "mass a 2\nmass b 3\nshaft s a b 120000\nspeed a 0 4000\n"
 
@@ -46,8 +49,6 @@ test "modes that share a frequency say so, and shafts that tie are all named" wi
     expect run_command("-", input: "mass a 1\nspeed a 0 1\n{branches}").stdout.contains(expected)
   })
 }
-
-const pumpset: [u8] = embed "../examples/pumpset.txt"
 
 // The frequencies, shares and speeds were checked against another eigenvalue solver.
 test "the example's whole report" with scenarios {
@@ -125,7 +126,7 @@ test "a loop of gears that conflicts gives no report" with scenarios {
 }
 
 test "a damaged file is refused or reported on, and never crashes" (position: u16, new_byte: u8?) {
-  var input = copy pumpset
+  var input = copy pumpset.bytes
   index = Int(position) % input.size
   if new_byte is some(byte) { input[index] = byte } else { input.truncate(index) }
   found = analysis.analyze(input) catch _ { return }
@@ -156,11 +157,6 @@ test "--shapes gives referred angles, and each real shaft's twist and torque" wi
   })
 }
 
-// Its one resonance is at 954.9297 rpm.
-fn pump_running(speeds: Str) -> Text {
-  "speed motor {speeds}\nmass motor 2\nmass pump 2\nshaft coupling motor pump 10000\npulses pump 1"
-}
-
 fn expect_report_ending(args: Str, input: Str, ending: Str) {
   outcome = run_command(args, input: input)
   expect outcome.exit_code == 0 and outcome.stderr == ""
@@ -189,7 +185,7 @@ test "a resonance that's passed on the way up is shown, and bars nothing" with s
     No barred speeds of motor from 1450.00 to 1500.00 rpm, with a margin of 10%.
     """
   with_tool(() => {
-    expect run_command("-", input: pump_running("1450 1500"))
+    expect run_command("-", input: motor_and_pump("1450 1500", "pulses pump 1"))
       == CommandResult { stdout: "{expected}\n" }
   })
 }
@@ -207,7 +203,7 @@ test "nothing is passed if the running range begins at rest" with scenarios {
     Barred speeds of motor from 0.00 to 1500.00 rpm, with a margin of 10%
       859.43  to  1050.43  mode 1
     """
-  with_tool(() => expect_report_ending("-", pump_running("0 1500"), expected))
+  with_tool(() => expect_report_ending("-", motor_and_pump("0 1500", "pulses pump 1"), expected))
 }
 
 test "a resonance that's below the low speed only before rounding is in both tables"
@@ -228,7 +224,9 @@ test "a resonance that's below the low speed only before rounding is in both tab
     Barred speeds of motor from 954.93 to 1500.00 rpm, with a margin of 10%
       954.93  to  1050.43  mode 1
     """
-  with_tool(() => expect_report_ending("-", pump_running("954.93 1500"), expected))
+  with_tool(
+    () => expect_report_ending("-", motor_and_pump("954.93 1500", "pulses pump 1"), expected)
+  )
 }
 
 test "a resonance that's just above the low speed isn't passed" with scenarios {
@@ -244,7 +242,9 @@ test "a resonance that's just above the low speed isn't passed" with scenarios {
     Barred speeds of motor from 954.92 to 1500.00 rpm, with a margin of 10%
       954.92  to  1050.43  mode 1
     """
-  with_tool(() => expect_report_ending("-", pump_running("954.92 1500"), expected))
+  with_tool(
+    () => expect_report_ending("-", motor_and_pump("954.92 1500", "pulses pump 1"), expected)
+  )
 }
 
 test "passed resonances go by the reference's speed, and ties by the file's order" with scenarios {
@@ -297,7 +297,7 @@ test "free rotation isn't passed on the way up" with scenarios {
 }
 
 test "firing angles, dampings and limits change nothing without a torque line" with scenarios {
-  plain = pump_running("0 1500")
+  plain = motor_and_pump("0 1500", "pulses pump 1")
   with_tool(() => {
     expect run_command(
       "-",
@@ -307,7 +307,7 @@ test "firing angles, dampings and limits change nothing without a torque line" w
 }
 
 test "a torque meets a mode as pulses do, and its row names all of its masses" with scenarios {
-  input = pump_running("0 1500") + "\ntorque 2 9 pump motor\ndamping 2 coupling\nlimit 1 coupling"
+  input = damped_motor_and_pump("0 1500", "pulses pump 1\ntorque 2 9 pump motor", limit: 1.0)
   with_tool(() => {
     expect run_command("-", input: input).stdout.contains("  477.46     1  pump+motor          2  ")
   })
@@ -341,12 +341,6 @@ test "a torque on masses whose speeds differ at all, even in sign, is refused" w
   })
 }
 
-// Two pulses a turn meet the mode at 477.46 rpm, and one at 954.93.
-fn driven_pump(speeds: Str, lines: Str) -> Text {
-  "speed motor {speeds}\nmass motor 2\nmass pump 2\nshaft coupling motor pump 10000\n"
-    + "damping 2 coupling\nlimit 1000 coupling\n{lines}"
-}
-
 test "a harmless resonance is shown and bars nothing, but pulses always bar" with scenarios {
   expected = """
     Resonances, by the speed of motor
@@ -355,8 +349,10 @@ test "a harmless resonance is shown and bars nothing, but pulses always bar" wit
       954.93     1  motor               1  coupling         500             500     50.0%  nothing
     """
   with_tool(() => {
-    output =
-      run_command("-", input: driven_pump("0 1500", "torque 1 40 motor\npulses pump 2")).stdout
+    output = run_command(
+      "-",
+      input: damped_motor_and_pump("0 1500", "torque 1 40 motor\npulses pump 2"),
+    ).stdout
     expect output.contains("\n\n{expected}\n\n")
     expect output.ends_with("with a margin of 10%\n  429.71  to  525.22  mode 1\n")
   })
@@ -371,7 +367,11 @@ test "an overload that's only passed is shown, and bars nothing" with scenarios 
     No barred speeds of motor from 1450.00 to 1500.00 rpm, with a margin of 10%.
     """
   with_tool(
-    () => expect_report_ending("-", driven_pump("1450 1500", "torque 1 160 motor"), expected)
+    () => expect_report_ending(
+      "-",
+      damped_motor_and_pump("1450 1500", "torque 1 160 motor"),
+      expected,
+    )
   )
 }
 
@@ -379,22 +379,13 @@ test "an overload that's only passed is shown, and bars nothing" with scenarios 
 test "a resonance outside the running range is judged at its own speed" with scenarios {
   (speeds, barred) = each(("1000 1500", "1000.00  to  1050.43"), ("0 900", "859.43  to  900.00"))
   with_tool(() => {
-    output = run_command("-", input: driven_pump(speeds, "torque 1 80 motor")).stdout
+    output = run_command("-", input: damped_motor_and_pump(speeds, "torque 1 80 motor")).stdout
     expect output.ends_with("  {barred}  mode 1\n")
   })
 }
 
 test "of two torques, only the one that overloads the shaft bars its margin" with scenarios {
-  input = """
-    speed motor 300 1500
-    mass motor 2
-    mass pump 2
-    shaft coupling motor pump 10000
-    torque 1 100 motor
-    torque 2 10 motor
-    damping 2 coupling
-    limit 1000 coupling
-    """
+  input = damped_motor_and_pump("300 1500", "torque 1 100 motor\ntorque 2 10 motor")
   expected = """
     Modes
       mode       Hz  strains most
@@ -486,19 +477,8 @@ test "an engine's cylinders add up by their firing order" with scenarios {
 
 test "loads are real in a geared train, and pulses keep their place among the torques"
     with scenarios {
-  input = """
+  lines = """
     speed pump 1000 3600
-    mass engine 1.8
-    mass wheel 0.12
-    mass pinion 0.01
-    mass pump 0.35
-    mass fan_gear 0
-    mass fan 0.6
-    shaft coupling engine wheel 45000
-    shaft pump_shaft pinion pump 60000
-    shaft fan_shaft fan_gear fan 9000
-    mesh wheel 61 pinion 37
-    mesh wheel 61 fan_gear 73
     pulses engine 4
     torque 2 150 engine
     torque 5 12 pump
@@ -543,7 +523,7 @@ test "loads are real in a geared train, and pulses keep their place among the to
     Barred speeds of pump from 1000.00 to 3600.00 rpm, with a margin of 10%
       1000.00  to  1095.72  modes 1, 2
     """
-  with_tool(() => expect_report_ending("-", input, expected))
+  with_tool(() => expect_report_ending("-", pumpset_with(lines), expected))
 }
 
 test "cylinders can drive a mass with no inertia, and an order that cancels has no part"
@@ -634,16 +614,7 @@ test "where modes blend, two lines can overload a shaft that neither would alone
 }
 
 test "a load that's just at its limit bars" with scenarios {
-  input = """
-    # The load is just at its limit.
-    speed motor 900 1000
-    mass motor 2
-    mass pump 2
-    shaft coupling motor pump 10000
-    torque 1 80 motor
-    damping 2 coupling
-    limit 1000 coupling
-    """
+  input = damped_motor_and_pump("900 1000", "torque 1 80 motor")
   expected = """
     Modes
       mode       Hz  strains most
@@ -678,13 +649,11 @@ test "loads don't overflow at any corner of the values that a file allows" {
   expect found.peaks.size == 2 and not text.contains("inf") and not text.contains("NaN")
 }
 
-const loaded_pumpset: [u8] = embed "../examples/loaded_pumpset.txt"
-
 test "a damaged file with torques is refused or reported on, and never crashes" (
   position: u16,
   new_byte: u8?,
 ) {
-  var input = copy loaded_pumpset
+  var input = copy loaded_pumpset.bytes
   index = Int(position) % input.size
   if new_byte is some(byte) { input[index] = byte } else { input.truncate(index) }
   found = analysis.analyze(input) catch _ { return }
@@ -706,10 +675,6 @@ test "pulses that tie through gears go by the file's order" with scenarios {
   with_tool(() => expect_report_ending("-", input, expected))
 }
 
-fn motor_and_pump(speeds: Str, lines: Str) -> Text {
-  "speed motor {speeds}\nmass motor 2\nmass pump 2\nshaft coupling motor pump 10000\n{lines}"
-}
-
 test "a step rounds the last table, and not the bars column" with scenarios {
   input = motor_and_pump("300 1500", "pulses motor 1\nmargin 15\nstep 25")
   expected = """
@@ -724,7 +689,7 @@ test "a step rounds the last table, and not the bars column" with scenarios {
 }
 
 test "a step rounds each range of a geared train" with scenarios {
-  input = "step 20\n" + pumpset.utf8_lossy().replace("margin 10", "margin 5")
+  input = "step 20\n" + pumpset.replace("margin 10", "margin 5")
   expected = """
     Resonances, by the speed of engine
           rpm  mode  pulses from  per turn  bars
@@ -741,7 +706,8 @@ test "a step rounds each range of a geared train" with scenarios {
 }
 
 test "a step rounds what an overload bars" with scenarios {
-  input = driven_pump("300 1500", "torque 1 100 motor\ntorque 2 10 motor\nmargin 8\nstep 12.5")
+  input =
+    damped_motor_and_pump("300 1500", "torque 1 100 motor\ntorque 2 10 motor\nmargin 8\nstep 12.5")
   expected = """
     Resonances, by the speed of motor
          rpm  mode  pulses from  per turn  shaft     load (N m)  own part (N m)  of limit  bars
@@ -779,7 +745,7 @@ test "ranges that a step brings together are merged, with all of their modes" wi
        600.00  to   700.00  modes 1, 2
       1000.00  to  1700.00  modes 2, 3
     """
-  with_tool(() => expect_report_ending("-", "step 100\n{pumpset.utf8_lossy()}", expected))
+  with_tool(() => expect_report_ending("-", "step 100\n{pumpset}", expected))
 }
 
 test "a range that grows over a harmless resonance doesn't gain its mode" with scenarios {
@@ -787,7 +753,7 @@ test "a range that grows over a harmless resonance doesn't gain its mode" with s
     Barred speeds of engine from 600.00 to 2200.00 rpm, with a margin of 10%, in steps of 1500.00 rpm
       600.00  to  1500.00  mode 1
     """
-  with_tool(() => expect_report_ending("-", "step 1500\n{loaded_pumpset.utf8_lossy()}", expected))
+  with_tool(() => expect_report_ending("-", "step 1500\n{loaded_pumpset}", expected))
 }
 
 // The margin ends at 1050.43 rpm, so a step of 500 would round it into the running range.
@@ -814,19 +780,6 @@ test "a wrong step or a second one gives no report" with scenarios {
   })
 }
 
-const tuned_damper = """
-  speed engine 600 1500
-  mass engine 2
-  mass pump 2
-  mass ring 0.1
-  shaft coupling engine pump 10000
-  shaft rubber engine ring 900
-  torque 1 100 engine
-  damping 1 coupling
-  damping 25 rubber
-  limit 400 coupling rubber
-  """
-
 test "an overload between two harmless resonances is barred" with scenarios {
   expected = """
     Resonances, by the speed of engine
@@ -849,9 +802,9 @@ test "an overload between two harmless resonances is barred" with scenarios {
   with_tool(() => expect_report_ending("-", tuned_damper, expected))
 }
 
-// The coupling carries 50 N m near rest, and 1250 at its resonance, which is at 954.93 rpm.
-fn weak_coupling(speeds: Str, limit: Int = 150) -> Text {
-  motor_and_pump(speeds, "torque 1 100 motor\ndamping 2 coupling\nlimit {limit} coupling\n")
+// The coupling carries 50 N m near rest, and 1250 at its resonance.
+fn weak_coupling(speeds: Str, limit: F64 = 150.0) -> Text {
+  damped_motor_and_pump(speeds, "torque 1 100 motor\n", limit)
 }
 
 test "an overload is barred where no margin reaches the running range" with scenarios {
@@ -921,35 +874,15 @@ test "a stretch that begins at 0.01 rpm bars from rest" with scenarios {
     Barred speeds of motor from 0.00 to 1500.00 rpm, with a margin of 10%
       0.00  to  1432.20  mode 1
     """
-  with_tool(() => expect_report_ending("-", weak_coupling("0 1500", limit: 40), expected))
+  with_tool(() => expect_report_ending("-", weak_coupling("0 1500", limit: 40.0), expected))
 }
 
 test "a stretch that's within its margin isn't listed" with scenarios {
-  input = """
-    # One overload is within its margin, and the other goes beyond it.
-    speed pump 900 2400
-    margin 3
-    mass engine 1.8
-    mass wheel 0.12
-    mass pinion 0.01
-    mass pump 0.35
-    mass fan_gear 0
-    mass fan 0.6
-    shaft coupling engine wheel 45000
-    shaft pump_shaft pinion pump 60000
-    shaft fan_shaft fan_gear fan 9000
-    mesh wheel 61 pinion 37
-    mesh wheel 61 fan_gear 73
-    fires engine 0 180 360 540
-    torque 2 40 engine
-    torque 4 5 engine
-    torque 5 12 pump
-    damping 6 coupling
-    damping 1 pump_shaft fan_shaft
-    limit 1600 coupling
-    limit 250 pump_shaft
-    limit 700 fan_shaft
-    """
+  // One overload is within its margin, and the other goes beyond it.
+  input = loaded_pumpset
+    .replace("speed engine 600 2200", "speed pump 900 2400")
+    .replace("margin 10", "margin 3")
+    .replace("limit 500", "limit 250")
   expected = """
     Resonances, by the speed of pump
           rpm  mode  pulses from  per turn  shaft       load (N m)  own part (N m)  of limit  bars
@@ -976,7 +909,7 @@ test "a stretch that's within its margin isn't listed" with scenarios {
 }
 
 test "firing angles on a mass that no torque drives are refused" with scenarios {
-  input = loaded_pumpset.utf8_lossy().replace("fires engine", "fires wheel")
+  input = loaded_pumpset.replace("fires engine", "fires wheel")
   message = "resonance: line 19: 'wheel' has firing angles, but no torque line names it\n"
   with_tool(() => {
     expect run_command("-", input: input) == CommandResult { exit_code: 1, stderr: message }

@@ -1,0 +1,26 @@
+// The fixed trains that several test files use. The random ones are in samples.tests.
+
+const pumpset_file: [u8] = embed "../examples/pumpset.txt"
+const loaded_pumpset_file: [u8] = embed "../examples/loaded_pumpset.txt"
+const tuned_damper_file: [u8] = embed "../examples/tuned_damper.txt"
+
+pub const pumpset: Text = pumpset_file.utf8_lossy()
+pub const loaded_pumpset: Text = loaded_pumpset_file.utf8_lossy()
+pub const tuned_damper: Text = tuned_damper_file.utf8_lossy()
+
+// Returns the pump set's masses, shafts and gears, and then these lines.
+pub fn pumpset_with(lines: Str) -> Text {
+  parts = pumpset.lines().filter(line => line.cut(' ').0 is "mass" | "shaft" | "mesh")
+  "{parts.join("\n")}\n{lines}"
+}
+
+// One pulse a turn meets its mode at 954.9297 rpm, and two at 477.46. `lines` begin on line 5.
+pub fn motor_and_pump(speeds: Str, lines: Str) -> Text {
+  "speed motor {speeds}\nmass motor 2\nmass pump 2\nshaft coupling motor pump 10000\n{lines}"
+}
+
+// The same, ready for `torque` lines. The coupling carries half of a torque near rest, and 12.5
+// times it at its resonance.
+pub fn damped_motor_and_pump(speeds: Str, lines: Str, limit: F64 = 1000.0) -> Text {
+  motor_and_pump(speeds, "damping 2 coupling\nlimit {limit} coupling\n{lines}")
+}
