@@ -1,13 +1,31 @@
-// These tests run the real main on a simulated machine.
+// These tests run the real main on a simulated machine, to try its arguments, streams and exit
+// codes. Those in command/ use the same helpers to try what it says about a train.
 import server/scenarios { CommandResult, run_command, start_command, write_file }
 import ./trains {
   damped_motor_and_pump, loaded_pumpset, motor_and_pump, pumpset, pumpset_with, tuned_damper,
+  two_discs,
 }
 
-const two_discs = "mass a 2\nmass b 3\nshaft s a b 120000\nspeed a 0 4000\n"
-
-fn with_tool(scene: fn()) {
+// Runs the scene on a machine that has the tool, and a train in the file "discs".
+pub fn with_tool(scene: fn()) {
   scenarios.run(main, autostart: false, files: [("discs", two_discs)], scene)
+}
+
+// Runs the tool, which has to succeed. `ending` is the last sections of its report.
+pub fn expect_report_ending(input: Str, ending: Str, args: Str = "-") {
+  with_tool(() => {
+    outcome = run_command(args, input: input)
+    expect outcome.exit_code == 0 and outcome.stderr == ""
+    expect outcome.stdout.ends_with("\n\n{ending}\n")
+  })
+}
+
+// Runs the tool, which has to give this reason and no report.
+pub fn expect_refusal(input: Str, reason: Str) {
+  with_tool(() => {
+    expect run_command("-", input: input)
+      == CommandResult { exit_code: 1, stderr: "resonance: {reason}\n" }
+  })
 }
 
 test "reads a file or standard input" with scenarios {
@@ -116,15 +134,6 @@ test "free rotation bars nothing, even from a standstill" with scenarios {
   })
 }
 
-test "a loop of gears that conflicts gives no report" with scenarios {
-  message = "resonance: the loop on lines 3, 5 has conflicting ratios: "
-    + "'b' would turn at both 1 and -2/3 times the speed of 'a'\n"
-  with_tool(() => {
-    expect run_command("-", input: two_discs + "mesh a 20 b 30")
-      == CommandResult { exit_code: 1, stderr: message }
-  })
-}
-
 test "a damaged file is refused or reported on, and never crashes" (position: u16, new_byte: u8?) {
   var input = copy pumpset.bytes
   index = Int(position) % input.size
@@ -155,12 +164,6 @@ test "--shapes gives referred angles, and each real shaft's twist and torque" wi
     expect run_command("--shapes -", input: input).stdout.contains(expected)
     expect not run_command("-", input: input).stdout.contains("Shape")
   })
-}
-
-fn expect_report_ending(args: Str, input: Str, ending: Str) {
-  outcome = run_command(args, input: input)
-  expect outcome.exit_code == 0 and outcome.stderr == ""
-  expect outcome.stdout.ends_with("\n\n{ending}\n")
 }
 
 test "a resonance that's passed on the way up is shown, and bars nothing" with scenarios {
@@ -203,7 +206,7 @@ test "nothing is passed if the running range begins at rest" with scenarios {
     Barred speeds of motor from 0.00 to 1500.00 rpm, with a margin of 10%
       859.43  to  1050.43  mode 1
     """
-  with_tool(() => expect_report_ending("-", motor_and_pump("0 1500", "pulses pump 1"), expected))
+  expect_report_ending(motor_and_pump("0 1500", "pulses pump 1"), expected)
 }
 
 test "a resonance that's below the low speed only before rounding is in both tables"
@@ -224,9 +227,7 @@ test "a resonance that's below the low speed only before rounding is in both tab
     Barred speeds of motor from 954.93 to 1500.00 rpm, with a margin of 10%
       954.93  to  1050.43  mode 1
     """
-  with_tool(
-    () => expect_report_ending("-", motor_and_pump("954.93 1500", "pulses pump 1"), expected)
-  )
+  expect_report_ending(motor_and_pump("954.93 1500", "pulses pump 1"), expected)
 }
 
 test "a resonance that's just above the low speed isn't passed" with scenarios {
@@ -242,9 +243,7 @@ test "a resonance that's just above the low speed isn't passed" with scenarios {
     Barred speeds of motor from 954.92 to 1500.00 rpm, with a margin of 10%
       954.92  to  1050.43  mode 1
     """
-  with_tool(
-    () => expect_report_ending("-", motor_and_pump("954.92 1500", "pulses pump 1"), expected)
-  )
+  expect_report_ending(motor_and_pump("954.92 1500", "pulses pump 1"), expected)
 }
 
 test "passed resonances go by the reference's speed, and ties by the file's order" with scenarios {
@@ -264,7 +263,7 @@ test "passed resonances go by the reference's speed, and ties by the file's orde
 
     No barred speeds of pump from 2400.00 to 3000.00 rpm, with a margin of 10%.
     """
-  with_tool(() => expect_report_ending("-", input, expected))
+  expect_report_ending(input, expected)
 }
 
 test "passed resonances follow the shapes, and a repeated pulse count is listed once"
@@ -283,7 +282,7 @@ test "passed resonances follow the shapes, and a repeated pulse count is listed 
 
     No barred speeds of motor from 1480.00 to 1480.00 rpm, with a margin of 0%.
     """
-  with_tool(() => expect_report_ending("--shapes -", input, expected))
+  expect_report_ending(input, expected, args: "--shapes -")
 }
 
 test "free rotation isn't passed on the way up" with scenarios {
@@ -293,7 +292,7 @@ test "free rotation isn't passed on the way up" with scenarios {
 
     No barred speeds of motor from 1450.00 to 1500.00 rpm, with a margin of 10%.
     """
-  with_tool(() => expect_report_ending("-", input, expected))
+  expect_report_ending(input, expected)
 }
 
 test "firing angles, dampings and limits change nothing without a torque line" with scenarios {
@@ -310,34 +309,6 @@ test "a torque meets a mode as pulses do, and its row names all of its masses" w
   input = damped_motor_and_pump("0 1500", "pulses pump 1\ntorque 2 9 pump motor", limit: 1.0)
   with_tool(() => {
     expect run_command("-", input: input).stdout.contains("  477.46     1  pump+motor          2  ")
-  })
-}
-
-test "a shaft with no limit is refused by name" with scenarios {
-  input = "speed motor 300 1500\nmass motor 2\nmass hub 0.5\nmass pump 2\n"
-    + "shaft coupling motor hub 10000\nshaft quill hub pump 80000\ntorque 1 100 motor\n"
-    + "damping 2 coupling quill\nlimit 1000 coupling\n"
-  message = "resonance: line 6: 'quill' needs a limit, since the file has a torque line\n"
-  with_tool(() => {
-    expect run_command("-", input: input) == CommandResult { exit_code: 1, stderr: message }
-  })
-}
-
-test "a torque on masses whose speeds differ at all, even in sign, is refused" with scenarios {
-  (mesh, ratio) = each(
-    ("wheel 40 pinion 40", "-1"),
-    (
-      "wheel 100000000000000000 pinion 100000000000000001 internal",
-      "100000000000000000/100000000000000001",
-    ),
-  )
-  input = "speed motor 300 1500\nmass motor 2\nmass wheel 0.5\nmass pinion 0.1\n"
-    + "shaft coupling motor wheel 10000\nmesh {mesh}\ntorque 1 100 motor pinion\n"
-    + "damping 2 coupling\nlimit 1000 coupling\n"
-  message = "resonance: line 7: the masses of a torque need the same speed ratio, "
-    + "but 'pinion' has {ratio} and 'motor' has 1\n"
-  with_tool(() => {
-    expect run_command("-", input: input) == CommandResult { exit_code: 1, stderr: message }
   })
 }
 
@@ -366,13 +337,7 @@ test "an overload that's only passed is shown, and bars nothing" with scenarios 
 
     No barred speeds of motor from 1450.00 to 1500.00 rpm, with a margin of 10%.
     """
-  with_tool(
-    () => expect_report_ending(
-      "-",
-      damped_motor_and_pump("1450 1500", "torque 1 160 motor"),
-      expected,
-    )
-  )
+  expect_report_ending(damped_motor_and_pump("1450 1500", "torque 1 160 motor"), expected)
 }
 
 // No running speed here would load the shaft half as much as the resonance does.
@@ -403,7 +368,7 @@ test "of two torques, only the one that overloads the shaft bars its margin" wit
     Barred speeds of motor from 300.00 to 1500.00 rpm, with a margin of 10%
       859.43  to  1050.43  mode 1
     """
-  with_tool(() => expect_report_ending("-", input, expected))
+  expect_report_ending(input, expected)
 }
 
 test "an engine's cylinders add up by their firing order" with scenarios {
@@ -472,7 +437,7 @@ test "an engine's cylinders add up by their firing order" with scenarios {
     Barred speeds of flywheel from 800.00 to 3000.00 rpm, with a margin of 10%
       2275.80  to  3000.00  mode 2
     """
-  with_tool(() => expect_report_ending("-", input, expected))
+  expect_report_ending(input, expected)
 }
 
 test "loads are real in a geared train, and pulses keep their place among the torques"
@@ -523,7 +488,7 @@ test "loads are real in a geared train, and pulses keep their place among the to
     Barred speeds of pump from 1000.00 to 3600.00 rpm, with a margin of 10%
       1000.00  to  1095.72  modes 1, 2
     """
-  with_tool(() => expect_report_ending("-", pumpset_with(lines), expected))
+  expect_report_ending(pumpset_with(lines), expected)
 }
 
 test "cylinders can drive a mass with no inertia, and an order that cancels has no part"
@@ -566,7 +531,7 @@ test "cylinders can drive a mass with no inertia, and an order that cancels has 
 
     No barred speeds of load from 500.00 to 2500.00 rpm, with a margin of 5%.
     """
-  with_tool(() => expect_report_ending("-", input, expected))
+  expect_report_ending(input, expected)
 }
 
 test "where modes blend, two lines can overload a shaft that neither would alone" with scenarios {
@@ -610,7 +575,7 @@ test "where modes blend, two lines can overload a shaft that neither would alone
     Barred speeds of hub from 400.00 to 1500.00 rpm, with a margin of 10%
       859.43  to  1050.43  modes 1, 2
     """
-  with_tool(() => expect_report_ending("-", input, expected))
+  expect_report_ending(input, expected)
 }
 
 test "a load that's just at its limit bars" with scenarios {
@@ -631,7 +596,7 @@ test "a load that's just at its limit bars" with scenarios {
     Barred speeds of motor from 900.00 to 1000.00 rpm, with a margin of 10%
       900.00  to  1000.00  mode 1
     """
-  with_tool(() => expect_report_ending("-", input, expected))
+  expect_report_ending(input, expected)
 }
 
 test "loads don't overflow at any corner of the values that a file allows" {
@@ -672,7 +637,7 @@ test "pulses that tie through gears go by the file's order" with scenarios {
     Barred speeds of motor from 100.00 to 1500.00 rpm, with a margin of 10%
       527.25  to  644.43  mode 1
     """
-  with_tool(() => expect_report_ending("-", input, expected))
+  expect_report_ending(input, expected)
 }
 
 test "a step rounds the last table, and not the bars column" with scenarios {
@@ -685,7 +650,7 @@ test "a step rounds the last table, and not the bars column" with scenarios {
     Barred speeds of motor from 300.00 to 1500.00 rpm, with a margin of 15%, in steps of 25.00 rpm
       800.00  to  1100.00  mode 1
     """
-  with_tool(() => expect_report_ending("-", input, expected))
+  expect_report_ending(input, expected)
 }
 
 test "a step rounds each range of a geared train" with scenarios {
@@ -702,7 +667,7 @@ test "a step rounds each range of a geared train" with scenarios {
       1080.00  to  1200.00  mode 2
       1380.00  to  1540.00  mode 3
     """
-  with_tool(() => expect_report_ending("-", input, expected))
+  expect_report_ending(input, expected)
 }
 
 test "a step rounds what an overload bars" with scenarios {
@@ -721,7 +686,7 @@ test "a step rounds what an overload bars" with scenarios {
     Barred speeds of motor from 300.00 to 1500.00 rpm, with a margin of 8%, in steps of 12.50 rpm
       875.00  to  1037.50  mode 1
     """
-  with_tool(() => expect_report_ending("-", input, expected))
+  expect_report_ending(input, expected)
 }
 
 test "the running range cuts off a rounded range, though its ends aren't round" with scenarios {
@@ -736,7 +701,7 @@ test "the running range cuts off a rounded range, though its ends aren't round" 
       462.50  to  550.00  mode 1
       850.00  to  985.00  mode 1
     """
-  with_tool(() => expect_report_ending("-", input, expected))
+  expect_report_ending(input, expected)
 }
 
 test "ranges that a step brings together are merged, with all of their modes" with scenarios {
@@ -745,7 +710,7 @@ test "ranges that a step brings together are merged, with all of their modes" wi
        600.00  to   700.00  modes 1, 2
       1000.00  to  1700.00  modes 2, 3
     """
-  with_tool(() => expect_report_ending("-", "step 100\n{pumpset}", expected))
+  expect_report_ending("step 100\n{pumpset}", expected)
 }
 
 test "a range that grows over a harmless resonance doesn't gain its mode" with scenarios {
@@ -753,30 +718,18 @@ test "a range that grows over a harmless resonance doesn't gain its mode" with s
     Barred speeds of engine from 600.00 to 2200.00 rpm, with a margin of 10%, in steps of 1500.00 rpm
       600.00  to  1500.00  mode 1
     """
-  with_tool(() => expect_report_ending("-", "step 1500\n{loaded_pumpset}", expected))
+  expect_report_ending("step 1500\n{loaded_pumpset}", expected)
 }
 
 // The margin ends at 1050.43 rpm, so a step of 500 would round it into the running range.
 test "a step isn't mentioned, and bars nothing, where no speeds are barred" with scenarios {
   step = each(10, 500)
-  with_tool(() => {
-    expect_report_ending(
-      "-",
-      motor_and_pump("1200 1500", "pulses motor 1\nstep {step}"),
-      "No barred speeds of motor from 1200.00 to 1500.00 rpm, with a margin of 10%.",
-    )
-    expect run_command("-", input: two_discs + "step {step}") == run_command("discs")
-  })
-}
-
-test "a wrong step or a second one gives no report" with scenarios {
-  (lines, message) = each(
-    ("step 0", "line 6: a step is above 0 rpm, with at most two decimal places, not '0'"),
-    ("step 10\nstep 10", "line 7: the step is already given"),
+  expect_report_ending(
+    motor_and_pump("1200 1500", "pulses motor 1\nstep {step}"),
+    "No barred speeds of motor from 1200.00 to 1500.00 rpm, with a margin of 10%.",
   )
   with_tool(() => {
-    expect run_command("-", input: motor_and_pump("300 1500", "pulses motor 1\n{lines}\n"))
-      == CommandResult { exit_code: 1, stderr: "resonance: {message}\n" }
+    expect run_command("-", input: two_discs + "step {step}") == run_command("discs")
   })
 }
 
@@ -799,7 +752,7 @@ test "an overload between two harmless resonances is barred" with scenarios {
     Barred speeds of engine from 600.00 to 1500.00 rpm, with a margin of 10%
       889.80  to  998.24  overload
     """
-  with_tool(() => expect_report_ending("-", tuned_damper, expected))
+  expect_report_ending(tuned_damper, expected)
 }
 
 // The coupling carries 50 N m near rest, and 1250 at its resonance.
@@ -820,7 +773,7 @@ test "an overload is barred where no margin reaches the running range" with scen
     Barred speeds of motor from 300.00 to 850.00 rpm, with a margin of 10%
       781.10  to  850.00  overload
     """
-  with_tool(() => expect_report_ending("-", weak_coupling("300 850"), expected))
+  expect_report_ending(weak_coupling("300 850"), expected)
 }
 
 test "an overload that goes beyond a margin is barred, and listed whole" with scenarios {
@@ -840,7 +793,7 @@ test "an overload that goes beyond a margin is barred, and listed whole" with sc
     Barred speeds of motor from 300.00 to 1500.00 rpm, with a margin of 10%
       781.10  to  1101.67  mode 1
     """
-  with_tool(() => expect_report_ending("-", weak_coupling("300 1500"), expected))
+  expect_report_ending(weak_coupling("300 1500"), expected)
 }
 
 test "a stretch is cut off at the running range, and stepped with the other ranges" with scenarios {
@@ -862,7 +815,7 @@ test "a stretch is cut off at the running range, and stepped with the other rang
       1060.00  to  1125.00  overload
       1225.00  to  1500.00  mode 1
     """
-  with_tool(() => expect_report_ending("-", input, expected))
+  expect_report_ending(input, expected)
 }
 
 test "a stretch that begins at 0.01 rpm bars from rest" with scenarios {
@@ -874,7 +827,7 @@ test "a stretch that begins at 0.01 rpm bars from rest" with scenarios {
     Barred speeds of motor from 0.00 to 1500.00 rpm, with a margin of 10%
       0.00  to  1432.20  mode 1
     """
-  with_tool(() => expect_report_ending("-", weak_coupling("0 1500", limit: 40.0), expected))
+  expect_report_ending(weak_coupling("0 1500", limit: 40.0), expected)
 }
 
 test "a stretch that's within its margin isn't listed" with scenarios {
@@ -905,13 +858,5 @@ test "a stretch that's within its margin isn't listed" with scenarios {
        966.22  to  1025.99  mode 1
       1790.94  to  1957.58  mode 2
     """
-  with_tool(() => expect_report_ending("-", input, expected))
-}
-
-test "firing angles on a mass that no torque drives are refused" with scenarios {
-  input = loaded_pumpset.replace("fires engine", "fires wheel")
-  message = "resonance: line 19: 'wheel' has firing angles, but no torque line names it\n"
-  with_tool(() => {
-    expect run_command("-", input: input) == CommandResult { exit_code: 1, stderr: message }
-  })
+  expect_report_ending(input, expected)
 }

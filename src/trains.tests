@@ -8,6 +8,8 @@ pub const pumpset: Text = pumpset_file.utf8_lossy()
 pub const loaded_pumpset: Text = loaded_pumpset_file.utf8_lossy()
 pub const tuned_damper: Text = tuned_damper_file.utf8_lossy()
 
+pub const two_discs = "mass a 2\nmass b 3\nshaft s a b 120000\nspeed a 0 4000\n"
+
 // Returns the pump set's masses, shafts and gears, and then these lines.
 pub fn pumpset_with(lines: Str) -> Text {
   parts = pumpset.lines().filter(line => line.cut(' ').0 is "mass" | "shaft" | "mesh")
