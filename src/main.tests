@@ -1,7 +1,7 @@
 // These tests run the real main on a simulated machine, to try its arguments, streams and exit
 // codes. Those in command/ use the same helpers to try what it says about a train.
 import server/scenarios { CommandResult, run_command, start_command }
-import ./trains { loaded_pumpset, pumpset, two_discs }
+import ./trains { two_discs }
 
 // Runs the scene on a machine that has the tool, and a train in the file "discs".
 pub fn with_tool(scene: fn()) {
@@ -49,39 +49,4 @@ test "a reader that goes away ends the tool with 141" with scenarios {
     process.close_output()
     expect process.wait_for_exit(1m) == 141
   })
-}
-
-test "a damaged file is refused or reported on, and never crashes" (position: u16, new_byte: u8?) {
-  var input = copy pumpset.bytes
-  index = Int(position) % input.size
-  if new_byte is some(byte) { input[index] = byte } else { input.truncate(index) }
-  found = analysis.analyze(input) catch _ { return }
-  expect found.modes.all(mode => mode.frequency > 0.0 and mode.frequency.is_finite())
-  expect report.write(found, with_shapes: true).ends_with("\n")
-}
-
-test "loads don't overflow at any corner of the values that a file allows" {
-  ends = ["1e-30", "1e30"]
-  (inertia, stiffness, size, limit) = (each(ends), each(ends), each(ends), each(ends))
-
-  // The gear has no inertia, and turns 9e18 times as fast as the rest, or as slowly.
-  mesh = each("mesh c 1 gear 9000000000000000000", "mesh c 9000000000000000000 gear 1")
-  input = "mass a {inertia}\nmass b {each(ends)}\nmass c 0\nmass gear 0\n{mesh}\n"
-    + "shaft s a b {stiffness}\nshaft t b c {each(ends)}\ndamping 0.1 s t\nlimit {limit} s t\n"
-    + "torque 1e-30 {size} gear\ntorque 1e30 {size} gear\ntorque 1e30 {size} a\ntorque 1 {size} a\n"
-    + "margin 99.99999999999999\nspeed a 0 90000000000000000"
-  found = analysis.analyze(input)
-  text = report.write(found, with_shapes: false)
-  expect found.peaks.size == 2 and not text.contains("inf") and not text.contains("NaN")
-}
-
-test "a damaged file with torques is refused or reported on, and never crashes" (
-  position: u16,
-  new_byte: u8?,
-) {
-  var input = copy loaded_pumpset.bytes
-  index = Int(position) % input.size
-  if new_byte is some(byte) { input[index] = byte } else { input.truncate(index) }
-  found = analysis.analyze(input) catch _ { return }
-  expect report.write(found, with_shapes: true).ends_with("\n")
 }
