@@ -8,7 +8,14 @@ pub fn with_tool(scene: fn()) {
   scenarios.run(main, autostart: false, files: [("discs", two_discs)], scene)
 }
 
-// Runs the tool, which has to succeed. `ending` is the last sections of its report.
+// Runs the tool, which has to print just this report.
+pub fn expect_report(input: Str, report: Str, args: Str = "-") {
+  with_tool(() => {
+    expect run_command(args, input: input) == CommandResult { stdout: "{report}\n" }
+  })
+}
+
+// The same, for a report that has to end in these sections.
 pub fn expect_report_ending(input: Str, ending: Str, args: Str = "-") {
   with_tool(() => {
     outcome = run_command(args, input: input)

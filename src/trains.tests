@@ -26,3 +26,24 @@ pub fn motor_and_pump(speeds: Str, lines: Str) -> Text {
 pub fn damped_motor_and_pump(speeds: Str, lines: Str, limit: F64 = 1000.0) -> Text {
   motor_and_pump(speeds, "damping 2 coupling\nlimit {limit} coupling\n{lines}")
 }
+
+pub const turbine = """
+  # Two paths of gears lead from the turbine to one ring gear.
+  speed turbine 3000 6000
+  mass turbine 0.8
+  mass pinion 0.02
+  mass left 0.3
+  mass right 0.5
+  mass left_pinion 0
+  mass right_pinion 0
+  mass ring 40
+  shaft input turbine pinion 90000
+  shaft left_quill left left_pinion 200000
+  shaft right_quill right right_pinion 300000
+  mesh pinion 20 left 40
+  mesh pinion 20 right 60
+  mesh left_pinion 20 ring 90 internal
+  mesh right_pinion 30 ring 90 internal
+  pulses turbine 1
+  pulses ring 7
+  """

@@ -1,12 +1,23 @@
 // Files that the command refuses, and the reasons that it gives.
 import server/scenarios
 import ../main { expect_refusal }
-import ../trains { loaded_pumpset, motor_and_pump, two_discs }
+import ../trains { loaded_pumpset, motor_and_pump, turbine, two_discs }
 
 test "a loop of gears that conflicts gives no report" with scenarios {
   reason = "the loop on lines 3, 5 has conflicting ratios: "
     + "'b' would turn at both 1 and -2/3 times the speed of 'a'"
   expect_refusal(two_discs + "mesh a 20 b 30", reason)
+}
+
+test "one tooth too many on one of two paths to a ring gear is refused" with scenarios {
+  reason = "the loop on lines 11, 12, 13, 14, 15, 16 has conflicting ratios: "
+    + "'ring' would turn at both -1/9 and -31/270 times the speed of 'turbine'"
+  expect_refusal(turbine.replace("right_pinion 30", "right_pinion 31"), reason)
+}
+
+test "a mass that's joined to nothing is refused by name" with scenarios {
+  input = motor_and_pump("0 1500", "mass fan 1\npulses pump 1")
+  expect_refusal(input, "line 5: no shafts or gears join 'fan' to 'motor'")
 }
 
 test "a shaft with no limit is refused by name" with scenarios {

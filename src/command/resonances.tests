@@ -1,6 +1,6 @@
 // The resonances that the command lists for `pulses`, as passed or as near the running range.
 import server/scenarios { CommandResult, run_command, write_file }
-import ../main { expect_report_ending, with_tool }
+import ../main { expect_report, expect_report_ending, with_tool }
 import ../trains { motor_and_pump, pumpset, two_discs }
 
 // The frequencies, shares and speeds were checked against another eigenvalue solver.
@@ -105,10 +105,7 @@ test "a resonance that's passed on the way up is shown, and bars nothing" with s
 
     No barred speeds of motor from 1450.00 to 1500.00 rpm, with a margin of 10%.
     """
-  with_tool(() => {
-    expect run_command("-", input: motor_and_pump("1450 1500", "pulses pump 1"))
-      == CommandResult { stdout: "{expected}\n" }
-  })
+  expect_report(motor_and_pump("1450 1500", "pulses pump 1"), expected)
 }
 
 test "nothing is passed if the running range begins at rest" with scenarios {

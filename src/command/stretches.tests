@@ -130,3 +130,78 @@ test "a stretch that's within its margin isn't listed" with scenarios {
     """
   expect_report_ending(input, expected)
 }
+
+test "a stretch is listed if just its extra 0.01 rpm is outside a margin" with scenarios {
+  // The margin begins at 781.11 rpm, which is the first overloaded speed.
+  input = weak_coupling("700 1200") + "margin 18.202"
+  expected = """
+    Resonances, by the speed of motor
+         rpm  mode  pulses from  per turn  shaft     load (N m)  own part (N m)  of limit  bars
+      954.93     1  motor               1  coupling        1250            1250    833.3%  781.11 to 1128.75
+
+    Highest loads at those resonances
+      shaft     load (N m)  of limit     rpm
+      coupling        1250    833.3%  954.93
+
+    Overloads that bar further speeds of motor
+      shaft     of limit  bars
+      coupling    833.3%  781.10 to 1101.67
+
+    Barred speeds of motor from 700.00 to 1200.00 rpm, with a margin of 18.202%
+      781.10  to  1128.75  mode 1
+    """
+  expect_report_ending(input, expected)
+}
+
+// The ring all but cancels the coupling's load at 905.94 rpm.
+fn sharply_tuned(limit: Int) -> Text {
+  """
+    speed engine 890 920
+    margin 0
+    mass engine 2
+    mass pump 2
+    mass ring 0.1
+    shaft coupling engine pump 10000
+    shaft spring engine ring 900
+    torque 1 100 engine
+    damping 1 coupling
+    damping 0.1 spring
+    limit {limit} coupling
+    limit 1e9 spring
+    """
+}
+
+test "a clear gap parts two stretches" with scenarios {
+  expected = """
+    Passed on the way up to 890.00 rpm, by the speed of engine
+         rpm  mode  pulses from  per turn  shaft     load (N m)  own part (N m)  of limit
+      864.73     1  engine              1  coupling     1705.83         1705.83  28430.5%
+
+    Overloads that bar further speeds of engine
+      shaft     of limit  bars
+      coupling   2082.7%  890.00 to 905.34
+      coupling   1103.3%  906.55 to 920.00
+
+    Barred speeds of engine from 890.00 to 920.00 rpm, with a margin of 0%
+      890.00  to  905.34  overload
+      906.55  to  920.00  overload
+    """
+  expect_report_ending(sharply_tuned(limit: 6), expected)
+}
+
+test "a gap that's narrower than 0.1% of its speed is barred, as part of one stretch"
+    with scenarios {
+  expected = """
+    Passed on the way up to 890.00 rpm, by the speed of engine
+         rpm  mode  pulses from  per turn  shaft     load (N m)  own part (N m)  of limit
+      864.73     1  engine              1  coupling     1705.83         1705.83  34116.6%
+
+    Overloads that bar further speeds of engine
+      shaft     of limit  bars
+      coupling   2499.2%  890.00 to 920.00
+
+    Barred speeds of engine from 890.00 to 920.00 rpm, with a margin of 0%
+      890.00  to  920.00  overload
+    """
+  expect_report_ending(sharply_tuned(limit: 5), expected)
+}
