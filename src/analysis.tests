@@ -1,5 +1,6 @@
 import ./every_speed
 import ./report
+import ./setup { refusal_of }
 import ./trains
 
 test "at a speed that isn't barred, no shaft is beyond 100.1% of its limit" (seed: Int) {
@@ -33,11 +34,6 @@ test "loads don't overflow at any corner of the values that a file allows" {
   found = analyze(input)
   text = report.write(found, with_shapes: false)
   expect found.peaks.size == 2 and not text.contains("inf") and not text.contains("NaN")
-}
-
-fn refusal_of(input: Str) -> Text {
-  _ = analyze(input) catch refusal { return refusal.message() }
-  "accepted"
 }
 
 const driven_at_a =

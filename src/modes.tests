@@ -1,10 +1,6 @@
 import math { pi }
-import ./parse
 import ./samples { Sample }
-
-fn modes_of(text: Str, reference: Str = "a") -> List<Mode> {
-  solve(referred.refer(parse.parse("{text}\nspeed {reference} 0 1")))
-}
+import ./setup { modes_of }
 
 // `squares` are the expected values of omega^2.
 fn has_frequencies(modes: [Mode], squares: [F64]) -> Bool {

@@ -1,9 +1,6 @@
-const two_masses = "mass a 1\nmass b 2\nspeed a 0 100\n"
+import ./setup { refusal_of }
 
-fn refusal_of(input: [u8]) -> Text {
-  _ = parse(input) catch refusal { return refusal.message() }
-  "accepted"
-}
+const two_masses = "mass a 1\nmass b 2\nspeed a 0 100\n"
 
 test "reads statements in any order, past comments, blank lines, CR LF and a byte-order mark" {
   text = "\u{feff}shaft s b a 1.5e6 # steel\r\n\n  mesh b 20\tc 61 internal\n"
@@ -57,7 +54,7 @@ test "a comment can't swallow what an editor shows as the next line" {
   line_break = each("\r", "\u{b}", "\u{c}", "\u{85}", "\u{2028}", "\u{2029}")
   expect refusal_of(two_masses + "pulses a 1 # firing{line_break}pulses b 5\n")
     == "line 4: this comment has a control character, or a line break that isn't LF or CR LF"
-  expect refusal_of(two_masses + "pulses a 1 # firing{line_break}\r\npulses b 5") == "accepted"
+  expect refusal_of(two_masses + "pulses a 1 # firing{line_break}\r\nshaft s a b 1") == "accepted"
 }
 
 // Text that stays on its line is all that a reader can be sure is part of the comment.
@@ -66,7 +63,7 @@ test "a comment goes on past any text in any script, and past nothing else" {
     letter = Char.of(u32(code)) else continue
     if letter == '\n' { continue }
     is_text = letter == '\t' or not ["Cc", "Zl", "Zp"].has(unicode.category(letter).label)
-    verdict = refusal_of(two_masses + "# firing{letter}pulses b 5")
+    verdict = refusal_of(two_masses + "shaft s a b 1 # steel{letter}pulses b 5")
     expect (code, verdict == "accepted") == (code, is_text)
   }
 }

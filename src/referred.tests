@@ -1,5 +1,5 @@
-import ./parse
 import ./samples
+import ./setup { referred_to, refusal_of }
 
 const geared = """
   mass engine 10
@@ -14,7 +14,7 @@ const geared = """
   """
 
 test "a part that turns three times as fast counts nine times, and meshed gears are one body" {
-  referred = refer(parse.parse("{geared}\nspeed engine 0 1"))
+  referred = referred_to("engine", geared)
   expect referred.masses.map(mass => mass.speed) == [1.0, 1.0, -3.0, -3.0, -3.0]
   expect referred.body_inertias() == [10.0, 4.25, 0.0, 9.0]
   expect referred.springs == [
@@ -34,19 +34,12 @@ test "gears that take a number out of range are refused" {
     ),
   )
   text = "mass a 1\nspeed a 0 1\nmesh a {Int.max_value()} b 1\n{rest}"
-  found = {
-    _ = refer(parse.parse(text))
-    "accepted"
-  } catch refusal {
-    refusal.message()
-  }
-
-  expect found == "{message} isn't from 1e-30 to 1e30"
+  expect refusal_of(text) == "{message} isn't from 1e-30 to 1e30"
 }
 
 test "masses share a body just when meshes join them, in a loop or not" (seed: Int) {
   sample = samples.sample(seed, decades: 1.0, gear_loops: each(0..5))
-  referred = refer(parse.parse("{sample.text}speed m0 0 1"))
+  referred = referred_to("m0", sample.text)
   expect referred.masses.map(mass => mass.body) == sample.masses.map(mass => mass.body)
   expect referred.body_count == sample.body_count
 }

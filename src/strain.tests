@@ -1,8 +1,8 @@
-import ./parse
 import ./samples
+import ./setup { referred_to }
 
 fn strains_of(text: Str, reference: Str = "a") -> List<Strain> {
-  equivalent = referred.refer(parse.parse("{text}\nspeed {reference} 0 1"))
+  equivalent = referred_to(reference, text)
   most_strained(modes.solve(equivalent), equivalent.springs)
 }
 
@@ -56,7 +56,7 @@ test "a shaft that gears hold at both ends isn't named" {
 test "the named shaft is the one that the frequency depends on most" (seed: Int, reference: u8) {
   sample = samples.sample(seed, decades: each(0.0, 2.0, 28.0), gear_loops: each(0, 1))
   name = "m{Int(reference) % sample.masses.size}"
-  equivalent = referred.refer(parse.parse("{sample.text}speed {name} 0 1"))
+  equivalent = referred_to(name, sample.text)
   before = modes.solve(equivalent)
   after = List.filled_by(sample.shafts.size, shaft => {
     var stiffer = copy equivalent

@@ -2,12 +2,8 @@ import math { tau }
 import random
 import ./exact_vibration { Push }
 import ./modes
-import ./parse
 import ./samples
-
-fn referred_to(reference: Str, text: Str) -> Referred {
-  referred.refer(parse.parse("{text}\nspeed {reference} 0 1"))
-}
+import ./setup { referred_to }
 
 test "two discs have the textbook twist, from the slowest torque that a file allows to the fastest" {
   discs = referred_to("a", "mass a 1\nmass b 3\nshaft s a b 7500")
