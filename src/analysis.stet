@@ -1,6 +1,6 @@
 // Takes a train's file through every step. It either refuses the train or has all of the results.
 import ./barred
-import ./loads
+import ./loads { Driven }
 import ./modes { Mode }
 import ./overload { Stretch }
 import ./parse
@@ -11,8 +11,7 @@ import ./train { Rpm, SpeedRange, Train }
 
 // There's a Strain for each mode, and a Peak for each shaft if any of `resonances` has loads.
 pub data Analysis {
-  train: Train,
-  referred: Referred,
+  driven: Driven,
   modes: List<Mode>,
   strains: List<Strain>,
   passed: List<Passed>,
@@ -22,15 +21,19 @@ pub data Analysis {
   barred: List<SpeedRange>,
 }
 
+pub fn Analysis.train(self) -> read Train { @driven.train }
+
+pub fn Analysis.referred(self) -> read Referred { @driven.referred }
+
 pub fn analyze(input: [u8]) -> Analysis {
   claim if succeeds { barred.is_sorted_and_apart(result.barred) }
   claim if succeeds {
     barring = result.resonances.filter(each => each.bars()).map(each => each.band)
       + result.stretches.map(each => each.band)
     barred.covers_all(result.barred, barring)
-      and if result.train.step is some(step) {
-        barred.is_rounding_of(result.barred, barring, step, result.train.running)
-          and barred.has_round_ends(result.barred, step, result.train.running)
+      and if result.driven.train.step is some(step) {
+        barred.is_rounding_of(result.barred, barring, step, result.driven.train.running)
+          and barred.has_round_ends(result.barred, step, result.driven.train.running)
       } else {
         barred.covers_all(barring, result.barred)
       }
@@ -39,35 +42,41 @@ pub fn analyze(input: [u8]) -> Analysis {
   claim if succeeds {
     every speed: Rpm {
       if barred.covers(result.barred, speed) {
-        result.train.running.low <= speed <= result.train.running.high
+        result.driven.train.running.low <= speed <= result.driven.train.running.high
       }
     }
   }
 
   // The results are about the train in the file, with all of its pulses.
   claim if succeeds {
-    parse.parse(input) returns train and identical(result.train, train)
+    parse.parse(input) returns train and identical(result.driven.train, train)
   }
 
   // If there's a `torque` line, every `fires` line is on a mass that one of them drives.
-  claim if succeeds and not result.train.torques.is_empty() {
-    every index, mass in result.train.masses {
-      mass.firing is none or any torque in result.train.torques { torque.masses.has(index) }
+  claim if succeeds and not result.driven.train.torques.is_empty() {
+    every index, mass in result.driven.train.masses {
+      mass.firing is none or any torque in result.driven.train.torques { torque.masses.has(index) }
     }
   }
 
-  claim if succeeds { referred.is_equivalent(result.referred, result.train) }
-  claim if succeeds { result.modes.size == result.referred.heavy_body_count() - 1 }
+  claim if succeeds {
+    referred.is_equivalent(result.driven.referred, result.driven.train)
+  }
+
+  claim if succeeds {
+    result.modes.size == result.driven.referred.heavy_body_count() - 1
+  }
+
   claim if succeeds { strain.names_all_twins(result.strains, result.modes) }
 
   claim if succeeds {
-    resonance.misses_none(result.resonances, result.train, result.referred, result.modes)
+    resonance.misses_none(result.resonances, result.driven, result.modes)
   }
 
   claim if succeeds {
     every each in result.resonances {
-      resonance.is_real(each, result.train, result.referred, result.modes)
-        and resonance.is_judged(each, result.train, result.referred, result.modes)
+      resonance.is_real(each, result.driven, result.modes)
+        and resonance.is_judged(each, result.driven, result.modes)
     }
   }
 
@@ -76,32 +85,32 @@ pub fn analyze(input: [u8]) -> Analysis {
   claim if succeeds {
     every speed: Rpm {
       is_harmful = any mode in result.modes {
-        any pulses in result.train.pulses {
-          resonance.is_too_near(speed, mode, pulses, result.train, result.referred)
-            and not resonance.is_harmless(mode, pulses, result.train, result.referred)
+        any pulses in result.driven.train.pulses {
+          resonance.is_too_near(speed, mode, pulses, result.driven)
+            and not resonance.is_harmless(mode, pulses, result.driven)
         }
       }
 
       is_in_stretch = barred.covers(result.stretches.map(each => each.band), speed)
-      if is_harmful or is_in_stretch or result.train.step is none {
+      if is_harmful or is_in_stretch or result.driven.train.step is none {
         barred.covers(result.barred, speed) == (is_harmful or is_in_stretch)
       }
     }
   }
 
   claim if succeeds {
-    every stretch in result.stretches { overload.is_real(stretch, result.train, result.referred) }
+    every stretch in result.stretches { overload.is_real(stretch, result.driven) }
   }
 
-  claim if succeeds and result.train.torques.is_empty() { result.stretches.is_empty() }
+  claim if succeeds and result.driven.train.torques.is_empty() { result.stretches.is_empty() }
 
   // No speed is left clear beside a resonance that takes a shaft to its limit, or one of unknown
   // strength.
   claim if succeeds {
     every each in result.resonances {
-      is_unsafe = each.pulses.torque is none or any index, shaft in result.train.shafts {
-        each.loading is some(loading)
-          and loading.loads.get(index) is some(load)
+      is_unsafe = each.pulses.torque is none or any index, shaft in result.driven.train.shafts {
+        each.verdict is some(verdict)
+          and verdict.loads.get(index) is some(load)
           and shaft.limit is some(limit)
           and load >= limit
       }
@@ -115,41 +124,39 @@ pub fn analyze(input: [u8]) -> Analysis {
   }
 
   claim if succeeds {
-    resonance.misses_none_passed(result.passed, result.train, result.referred, result.modes)
-      and resonance.are_really_passed(result.passed, result.train, result.referred, result.modes)
+    resonance.misses_none_passed(result.passed, result.driven, result.modes)
+      and resonance.are_really_passed(result.passed, result.driven, result.modes)
       and resonance.has_no_repeats(result.passed)
   }
 
   claim if succeeds {
-    resonance.shows_all_met(
-      result.passed, result.resonances, result.train, result.referred, result.modes,
-    )
+    resonance.shows_all_met(result.passed, result.resonances, result.driven, result.modes)
   }
 
   entered = parse.parse(input)
   equivalent = referred.refer(entered)
   loads.check_firing(entered)  // This comes last, so that any other mistake is reported first.
-  found = modes.solve(equivalent)
-  resonances = resonance.find(entered, equivalent, found)
-  passed = resonance.find_passed(entered, equivalent, found)
-  proof resonance.lists_leave_no_gap(passed, resonances, entered, equivalent, found)
+  driven = Driven(entered, equivalent)
+  found = modes.solve(driven.referred)
+  resonances = resonance.find(driven, found)
+  passed = resonance.find_passed(driven, found)
+  proof resonance.lists_leave_no_gap(passed, resonances, driven, found)
   bands = resonances.filter(each => each.bars()).map(each => each.band)
-  proof resonance.bands_bar_just_the_harmful(bands, resonances, entered, equivalent, found)
-  stretches = overload.find(entered, equivalent, found, bands)
+  proof resonance.bands_bar_just_the_harmful(bands, resonances, driven, found)
+  stretches = overload.find(driven, found, bands)
   barring = bands + stretches.map(stretch => stretch.band)
   Analysis {
-    train: entered,
-    referred: equivalent,
     modes: found,
-    strains: strain.most_strained(found, equivalent.springs),
+    strains: strain.most_strained(found, driven.referred.springs),
     passed,
-    peaks: resonance.highest_loads(resonances, entered.shafts.size),
+    peaks: resonance.highest_loads(resonances, driven.train.shafts.size),
     stretches,
-    barred: if entered.step is some(step) {
-      barred.in_steps(barring, step, entered.running)
+    barred: if driven.train.step is some(step) {
+      barred.in_steps(barring, step, driven.train.running)
     } else {
       barred.merge(barring)
     },
     resonances,
+    driven,
   }
 }

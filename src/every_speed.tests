@@ -1,10 +1,8 @@
 // Random trains with `torque` lines, and a slow model that tries each of their running speeds.
 import random
 import ./loads
-import ./modes
-import ./parse
-import ./referred
 import ./samples
+import ./setup
 import ./train { Rpm }
 
 // `shares` has each shaft's load as a share of its limit.
@@ -12,15 +10,14 @@ pub data Tried { speed: Rpm, shares: List<F64> }
 
 // Tries every running speed from 0.01 rpm up, if there's a shaft to load.
 pub fn try_all(input: Str) -> List<Tried> {
-  entered = parse.parse(input)
-  if entered.shafts.is_empty() { return [] }
-  equivalent = referred.refer(entered)
-  driven = loads.networks(entered, equivalent)
+  driven = setup.driven_train(input)
+  (shafts, running) = (driven.train.shafts, driven.train.running)
+  if shafts.is_empty() { return [] }
   var tried = List<Tried>()
-  for hundredths in max(entered.running.low.units, 1)..=entered.running.high.units {
+  for hundredths in max(running.low.units, 1)..=running.high.units {
     speed = Rpm.units(hundredths)
-    carried = loads.at_speed(F64(speed), 0, entered, equivalent, driven).loads
-    shares = List.filled_by(carried.size, i => loads.share(carried[i], entered.shafts[i]))
+    carried = driven.loading_at(F64(speed)).loads
+    shares = List.filled_by(carried.size, i => loads.share(carried[i], shafts[i]))
     tried.push(Tried { speed, shares })
   }
 
@@ -40,7 +37,7 @@ pub fn driven_sample(seed: Int, decades: F64) -> Text {
     text.add("damping {[0.1, 0.1, 2.0, 25.0][rng.below(4)]} s{i}\n")
   }
 
-  frequencies = modes.solve(referred.refer(parse.parse(text))).map(mode => mode.frequency)
+  frequencies = setup.frequencies_of(text)
   for _ in 0..rng.between(1, 3) {
     mass = rng.below(sample.masses.size)
     gearing = (F64(sample.masses[mass].turns) / F64(sample.masses[reference].turns)).abs()

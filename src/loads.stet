@@ -19,9 +19,23 @@ pub type Load = F64 where 0.0 <= it <= F64.max_value()
 // One line's referred twist in each shaft.
 pub type Twists = List<Complex>
 
-// There's a load for each shaft. `worst` is the shaft with the highest share of its limit, and
-// `own_part` is the part of that shaft's load that comes from the line that was asked about.
-pub data Loading { loads: List<Load>, worst: Size, own_part: Load, is_overload: Bool }
+// A train, ready to give its loads at any speed. There's a network for each `torque` line, which is
+// the train as that line alone drives it.
+pub type Driven {
+  pub readonly train: Train,
+  pub readonly referred: Referred,
+  networks: List<Network>,
+}
+  claim identical(@networks, networks(@train, @referred))
+
+// Each shaft's load at one speed, and that as a share of its limit. `parts` has what each `torque`
+// line adds to each load.
+pub data Loading { parts: List<List<F64>>, loads: List<Load>, shares: List<F64>, is_overload: Bool }
+
+// What a resonance keeps of the Loading at its speed, since there can be many thousands of them.
+// `worst` is the shaft with the highest share of its limit, and `own_part` is the part of that
+// shaft's load that comes from the resonance's own line.
+pub data Verdict { loads: List<Load>, worst: Size, own_part: Load, is_overload: Bool }
 
 // Some shaft's load is at or above its limit, or agrees with it to one part in a million.
 pub spec fn overloads(loads: [Load], shafts: [Shaft]) -> Bool {
@@ -52,8 +66,13 @@ pub fn check_firing(train: Train) {
   fail Refusal { line, reason: "'{name}' has firing angles, but no torque line names it" }
 }
 
-// Returns the train as each `torque` line alone drives it.
-pub fn networks(train: Train, referred: Referred) -> List<Network> {
+pub fn Driven.new(take train: Train, take referred: Referred) -> Driven {
+  claim identical(result.train, old train) and identical(result.referred, old referred)
+
+  Driven { networks: networks(train, referred), train, referred }
+}
+
+fn networks(train: Train, referred: Referred) -> List<Network> {
   train.torques.map(torque => {
     dampings = train.shafts.map(shaft => shaft.damping else panic("a driven train is damped"))
     Network(referred, dampings, referred_torques(torque, train, referred))
@@ -87,56 +106,56 @@ fn lag(per_turn: Quantity, angle: FiringAngle) -> F64 {
   division.remainder.divide_to_float(cycle) else panic("it's less than 1")
 }
 
-// Returns the loads when the reference runs at `speed` rpm. `own` is one of the `torque` lines.
-pub fn at_speed(
-  speed: F64,
-  own: Size,
-  train: Train,
-  referred: Referred,
-  driven: [Network],
-) -> Loading {
-  claim result.loads.size == train.shafts.size
-  claim result.is_overload == overloads(result.loads, train.shafts)
+// Judges a resonance of the `torque` line `own`, at which the reference runs at `speed` rpm.
+pub fn Driven.judge(self, speed: F64, own: Size) -> Verdict {
+  claim identical(result.loads, @loading_at(speed).loads)
+  claim result.is_overload == overloads(result.loads, @train.shafts)
 
-  from_twists(twists_at(speed, train, referred, driven), own, train, referred)
+  Loading { parts, loads, shares, is_overload } = @loading_at(speed)
+  worst = first_highest(shares)
+  Verdict { loads, worst, own_part: parts[own][worst], is_overload }
 }
 
-// Returns the twists that each `torque` line gives, when the reference runs at `speed` rpm.
-pub fn twists_at(speed: F64, train: Train, referred: Referred, driven: [Network]) -> List<Twists> {
-  List.filled_by(driven.size, line => {
-    torque = train.torques[line]
-    per_reference_turn = torque.per_turn * referred.masses[torque.masses[0]].speed.abs()
-    driven[line].twists(speed * per_reference_turn * tau / 60.0)
+// Returns the loads when the reference runs at `speed` rpm.
+pub fn Driven.loading_at(self, speed: F64) -> Loading {
+  claim result.loads.size == @train.shafts.size
+  claim result.is_overload == overloads(result.loads, @train.shafts)
+
+  @loading_from(@twists_at(speed))
+}
+
+// Returns the twists that each `torque` line gives at that speed.
+pub fn Driven.twists_at(self, speed: F64) -> List<Twists> {
+  List.filled_by(@networks.size, line => {
+    torque = @train.torques[line]
+    per_reference_turn = torque.per_turn * @referred.masses[torque.masses[0]].speed.abs()
+    @networks[line].twists(speed * per_reference_turn * tau / 60.0)
   })
 }
 
-pub fn from_twists(by_line: [Twists], own: Size, train: Train, referred: Referred) -> Loading {
-  claim result.loads.size == train.shafts.size
-  claim result.is_overload == overloads(result.loads, train.shafts)
+pub fn Driven.loading_from(self, by_line: [Twists]) -> Loading {
+  claim result.loads.size == @train.shafts.size
+  claim result.is_overload == overloads(result.loads, @train.shafts)
 
-  parts = by_line.map(twists => parts_from(twists, train, referred))
-  loads = List<Load>.filled_by(train.shafts.size, shaft => math.sum_of(parts, part => part[shaft]))
-  worst = first_highest(List.filled_by(loads.size, i => share(loads[i], train.shafts[i])))
-  Loading {
-    loads,
-    worst,
-    own_part: parts[own][worst],
-    is_overload: is_overload(loads, train.shafts),
-  }
+  shafts = @train.shafts
+  parts = by_line.map(twists => @parts_from(twists))
+  loads = List<Load>.filled_by(shafts.size, shaft => math.sum_of(parts, part => part[shaft]))
+  shares = List.filled_by(shafts.size, shaft => share(loads[shaft], shafts[shaft]))
+  Loading { is_overload: is_overload(loads, shafts), parts, loads, shares }
 }
 
 // Returns one line's part of each shaft's load.
-fn parts_from(twists: [Complex], train: Train, referred: Referred) -> List<F64> {
+fn Driven.parts_from(self, twists: [Complex]) -> List<F64> {
   List.filled_by(twists.size, index => {
-    shaft = train.shafts[index]
-    part = real_torque(twists[index].amplitude(), shaft, referred)
+    shaft = @train.shafts[index]
+    part = @real_torque(twists[index].amplitude(), shaft)
     if reaches(part, least_share * limit_of(shaft)) { part } else { 0.0 }
   })
 }
 
 // Returns the torque in the real shaft, given the amplitude of its referred twist.
-pub fn real_torque(twist: F64, shaft: Shaft, referred: Referred) -> Load {
-  shaft.stiffness * referred.masses[shaft.from].speed.abs() * twist
+pub fn Driven.real_torque(self, twist: F64, shaft: Shaft) -> Load {
+  shaft.stiffness * @referred.masses[shaft.from].speed.abs() * twist
 }
 
 fn is_overload(loads: [Load], shafts: [Shaft]) -> Bool {

@@ -1,13 +1,10 @@
 import random
 import ./exact_vibration { Push }
-import ./modes
-import ./parse
 import ./samples
+import ./setup
 
-fn loading_of(text: Str, speed: F64, own: Size = 0) -> Loading {
-  train = parse.parse(text)
-  equivalent = referred.refer(train)
-  at_speed(speed, own, train, equivalent, networks(train, equivalent))
+fn verdict_of(text: Str, speed: F64, own: Size = 0) -> Verdict {
+  setup.driven_train(text).judge(speed, own)
 }
 
 // At this speed, one pulse a turn meets the discs' mode, and loads the shaft 12.5 times over.
@@ -26,7 +23,7 @@ test "cylinders and masses add up by their phases, and lines as if they peaked t
     ("torque 1 8 a\ntorque 1 8 b", 200.0),
     ("torque 1 8 a\ntorque 1 8 a\npulses a 1", 200.0),
   )
-  expect loading_of("{discs}limit 1000 s\n{lines}", resonant).loads[0]
+  expect verdict_of("{discs}limit 1000 s\n{lines}", resonant).loads[0]
     .is_near(expected, 1e-12 * expected)
 }
 
@@ -35,12 +32,12 @@ expect [lag(1e30, 0.9), lag(1e30, 120.0), lag(1e-30, 5e-324)] == [0.0, 1.0 / 3.0
 
 test "a load that agrees with its limit to one part in a million reaches it" {
   (limit, expected) = each((99.0, true), (100.0, true), (100.00009, true), (100.00011, false))
-  expect loading_of("{discs}torque 1 8 a\nlimit {limit} s", resonant).is_overload == expected
+  expect verdict_of("{discs}torque 1 8 a\nlimit {limit} s", resonant).is_overload == expected
 }
 
 test "a part below a billionth of the limit counts as 0, in the load too" {
   (limit, load, own_part) = each((1e11, 300.0, 100.0), (1.00001e11, 200.0, 0.0), (2.5e11, 0.0, 0.0))
-  found = loading_of("{discs}torque 1 8 a\ntorque 1 16 a\nlimit {limit} s", resonant)
+  found = verdict_of("{discs}torque 1 8 a\ntorque 1 16 a\nlimit {limit} s", resonant)
   expect found.loads[0].is_near(load, 1e-12 * load)
   expect found.own_part.is_near(own_part, 1e-12 * own_part)
 }
@@ -48,7 +45,7 @@ test "a part below a billionth of the limit counts as 0, in the load too" {
 test "the first shaft wins a tie, and doesn't hide an overload in another" {
   pair = "speed a 0 1\nmass a 2\nmass b 2\nshaft s a b 5000\nshaft t b a 5000\ndamping 2 s t\n"
   (first_limit, worst) = each((100.00015, 0), (100.00019, 1))
-  found = loading_of("{pair}torque 1 16 a\nlimit {first_limit} s\nlimit 100.00008 t", resonant)
+  found = verdict_of("{pair}torque 1 16 a\nlimit {first_limit} s\nlimit 100.00008 t", resonant)
   expect found.worst == worst and found.is_overload
 }
 
@@ -75,7 +72,7 @@ test "loads are those of the real, geared train, whichever mass it's referred to
   }
 
   // One pulse in each of the reference's turns would meet a mode at this speed.
-  frequencies = modes.solve(referred.refer(parse.parse(text))).map(mode => mode.frequency)
+  frequencies = setup.frequencies_of(text)
   speed = 60.0 * (rng.choice(frequencies) else 1.0)
 
   var parts = List<List<F64>>()
@@ -101,7 +98,7 @@ test "loads are those of the real, geared train, whichever mass it's referred to
   }
 
   own = rng.below(parts.size)
-  found = loading_of(text, speed, own)
+  found = verdict_of(text, speed, own)
   for edit line in parts {
     for i, limit in limits {
       if line[i] / limit < 0.999999e-9 { line[i] = 0.0 }

@@ -1,10 +1,9 @@
 // Finds the running speeds at which the `torque` lines overload a shaft, near a resonance or not.
 import ./barred
-import ./loads
+import ./loads { Driven }
 import ./modes { Mode }
-import ./referred { Referred }
-import ./sweep { Sweep, Trial, hundredth }
-import ./train { Rpm, SpeedRange, Train }
+import ./sweep { Trial, hundredth }
+import ./train { Rpm, SpeedRange }
 
 // A clear gap is barred if it's narrower than one part in this of its speed.
 const gap_parts = 1000
@@ -22,42 +21,39 @@ const peak_precision = 1e-9
 pub data Stretch { band: SpeedRange, shaft: Size, share: F64 }
 
 // It bars only running speeds, and at one of them a shaft really is overloaded.
-pub spec fn is_real(stretch: Stretch, train: Train, referred: Referred) -> Bool {
-  train.running.low <= stretch.band.low
-    and stretch.band.high <= train.running.high
+pub spec fn is_real(stretch: Stretch, driven: Driven) -> Bool {
+  driven.train.running.low <= stretch.band.low
+    and stretch.band.high <= driven.train.running.high
     and any speed: Rpm {
-      stretch.band.low <= speed <= stretch.band.high and sweep.is_overloaded(speed, train, referred)
+      stretch.band.low <= speed <= stretch.band.high and sweep.is_overloaded(speed, driven)
     }
 }
 
 // Returns the stretches that bar some speed which the `resonant` bands don't, slowest first.
-pub fn find(
-  train: Train,
-  referred: Referred,
-  modes: [Mode],
-  resonant: [SpeedRange],
-) -> List<Stretch> {
-  claim every stretch in result { is_real(stretch, train, referred) }
-  claim if train.torques.is_empty() { result.is_empty() }
+pub fn find(driven: Driven, modes: [Mode], resonant: [SpeedRange]) -> List<Stretch> {
+  claim every stretch in result { is_real(stretch, driven) }
+  claim if driven.train.torques.is_empty() { result.is_empty() }
 
+  train = driven.train
   if train.torques.is_empty() or train.shafts.is_empty() or train.running.high < hundredth {
     return []
   }
 
-  driven = Sweep(train, referred)
-  var trials = driven.survey(modes)
+  var trials = sweep.survey(driven, modes)
   loop {
-    invariant every trial in trials { sweep.is_sound(trial, train, referred) }
+    invariant every trial in trials { sweep.is_sound(trial, driven) }
 
     trials = without_narrow_gaps(trials)
-    if not driven.look_closer(edit trials, (low, high) => may_hide_an_edge(low, high)) { break }
+    if not sweep.look_closer(driven, edit trials, (low, high) => may_hide_an_edge(low, high)) {
+      break
+    }
   }
 
   already = barred.merge(resonant)
   var found = List<Stretch>()
   for run in trials.split_where(trial => not trial.is_overload) {
     if run.is_empty() { continue }
-    prove sweep.is_overloaded(run[0].speed, train, referred)
+    prove sweep.is_overloaded(run[0].speed, driven)
     band = band_of(SpeedRange { low: run[0].speed, high: run[run.size - 1].speed }, train.running)
     if already.any(range => range.low <= band.low and band.high <= range.high) { continue }
     (shaft, share) = highest_share(driven, run)
@@ -134,7 +130,7 @@ fn band_of(speeds: SpeedRange, running: SpeedRange) -> SpeedRange {
 }
 
 // Returns the shaft that reaches the highest share of its limit in this run, and that share.
-fn highest_share(driven: Sweep, run: [Trial]) -> (Size, F64) {
+fn highest_share(driven: Driven, run: [Trial]) -> (Size, F64) {
   var trials = copy run
   loop {
     peaks = List.filled_by(run[0].shares.size, shaft => {
@@ -142,7 +138,8 @@ fn highest_share(driven: Sweep, run: [Trial]) -> (Size, F64) {
     })
 
     highest = peaks.max() else panic("there's a shaft")
-    if not driven.look_closer(
+    if not sweep.look_closer(
+      driven,
       edit trials,
       (low, high) => may_hide_a_peak(low, high, peaks, highest),
     ) {

@@ -1,11 +1,11 @@
 import ./every_speed { Tried }
 import ./parse
+import ./setup
 import ./train { Rpm }
 
 fn stretches_of(input: Str, resonant: [SpeedRange] = []) -> List<Stretch> {
-  entered = parse.parse(input)
-  equivalent = referred.refer(entered)
-  find(entered, equivalent, modes.solve(equivalent), resonant)
+  (driven, found) = setup.solved(input)
+  find(driven, found, resonant)
 }
 
 fn bands_of(input: Str, resonant: [SpeedRange] = []) -> List<(Rpm, Rpm)> {

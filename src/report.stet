@@ -2,7 +2,7 @@
 import printf
 import unicode
 import ./analysis { Analysis }
-import ./loads { Loading }
+import ./loads { Verdict }
 import ./modes { Mode }
 import ./referred { Referred }
 import ./resonance
@@ -10,9 +10,9 @@ import ./strain { Strain }
 import ./train { Pulses, SpeedRange, Train }
 
 pub fn write(found: Analysis, with_shapes: Bool) -> Text {
-  var sections: List<Text> = [referred_masses(found.train, found.referred)]
-  if not found.train.shafts.is_empty() {
-    sections.push(referred_shafts(found.train, found.referred))
+  var sections: List<Text> = [referred_masses(found.train(), found.referred())]
+  if not found.train().shafts.is_empty() {
+    sections.push(referred_shafts(found.train(), found.referred()))
   }
 
   sections.push(mode_list(found))
@@ -56,7 +56,7 @@ fn mode_list(found: Analysis) -> Text {
     rows.push([
       "{index + 1}",
       number(mode.frequency),
-      describe_strain(found.train, found.strains[index]),
+      describe_strain(found.train(), found.strains[index]),
     ])
   }
 
@@ -65,10 +65,10 @@ fn mode_list(found: Analysis) -> Text {
 
 fn mode_angles(found: Analysis, mode_number: Int, mode: Mode) -> Text {
   var rows: List<List<Text>> = [["mass", "referred angle (rad)"]]
-  for index, mass in found.referred.masses {
+  for index, mass in found.referred().masses {
     // Adding 0 turns -0 into 0, so that a mass which stands still has no sign.
     rows.push([
-      found.train.masses[index].name,
+      found.train().masses[index].name,
       (mode.angles[mass.body].round_to(4) + 0.0).to_fixed(4),
     ])
   }
@@ -78,10 +78,10 @@ fn mode_angles(found: Analysis, mode_number: Int, mode: Mode) -> Text {
 
 // A designer works out stress from the real shaft, so these aren't referred.
 fn mode_twists(found: Analysis, mode_number: Int, mode: Mode) -> Text {
-  shares = strain.energy_shares(mode, found.referred.springs)
+  shares = strain.energy_shares(mode, found.referred().springs)
   var rows: List<List<Text>> = [["shaft", "real twist (rad)", "real torque (N m)", "strain energy"]]
-  for index, shaft in found.train.shafts {
-    twist = (mode.twists[index] * found.referred.masses[shaft.from].speed).abs()
+  for index, shaft in found.train().shafts {
+    twist = (mode.twists[index] * found.referred().masses[shaft.from].speed).abs()
     rows.push([shaft.name, number(twist), number(twist * shaft.stiffness), percent(shares[index])])
   }
 
@@ -89,29 +89,33 @@ fn mode_twists(found: Analysis, mode_number: Int, mode: Mode) -> Text {
 }
 
 fn passed_list(found: Analysis) -> Text {
-  var rows: List<List<Text>> = [resonance_headings(found.train)]
+  var rows: List<List<Text>> = [resonance_headings(found.train())]
   for passed in found.passed {
     rows.push(
-      resonance_cells(found.train, passed.speed, passed.mode, passed.pulses, passed.loading)
+      resonance_cells(found.train(), passed.speed, passed.mode, passed.pulses, passed.verdict)
     )
   }
 
-  title = "Passed on the way up to {found.train.running.low} rpm, "
-    + "by the speed of {found.train.reference_name()}"
-  section(title, rows, resonance_alignments(found.train))
+  title = "Passed on the way up to {found.train().running.low} rpm, "
+    + "by the speed of {found.train().reference_name()}"
+  section(title, rows, resonance_alignments(found.train()))
 }
 
 fn resonance_list(found: Analysis) -> Text {
-  var rows: List<List<Text>> = [resonance_headings(found.train) + ["bars"]]
+  var rows: List<List<Text>> = [resonance_headings(found.train()) + ["bars"]]
   for resonance in found.resonances {
     cells = resonance_cells(
-      found.train, resonance.speed, resonance.mode, resonance.pulses, resonance.loading,
+      found.train(),
+      resonance.speed,
+      resonance.mode,
+      resonance.pulses,
+      resonance.verdict,
     )
     rows.push(cells + [if resonance.bars() { span(resonance.band) } else { "nothing" }])
   }
 
-  title = "Resonances, by the speed of {found.train.reference_name()}"
-  section(title, rows, resonance_alignments(found.train) + [:left])
+  title = "Resonances, by the speed of {found.train().reference_name()}"
+  section(title, rows, resonance_alignments(found.train()) + [:left])
 }
 
 // Both tables of resonances have these columns. Those about loads need a `torque` line.
@@ -132,7 +136,7 @@ fn resonance_cells(
   speed: F64,
   mode: Size,
   pulses: Pulses,
-  loading: Loading?,
+  verdict: Verdict?,
 ) -> List<Text> {
   common: List<Text> = [
     speed.to_fixed(2),
@@ -141,7 +145,7 @@ fn resonance_cells(
     "{pulses.per_turn}",
   ]
   if train.torques.is_empty() { return common }
-  known = loading else return common + ["-", "-", "-", "-"]
+  known = verdict else return common + ["-", "-", "-", "-"]
   (shaft, load) = (train.shafts[known.worst], known.loads[known.worst])
   common + [shaft.name, number(load), number(known.own_part), percent(loads.share(load, shaft))]
 }
@@ -154,7 +158,7 @@ fn source_names(train: Train, pulses: Pulses) -> Text {
 fn peak_list(found: Analysis) -> Text {
   var rows: List<List<Text>> = [["shaft", "load (N m)", "of limit", "rpm"]]
   for index, peak in found.peaks {
-    shaft = found.train.shafts[index]
+    shaft = found.train().shafts[index]
     share = loads.share(peak.load, shaft)
     rows.push([shaft.name, number(peak.load), percent(share), peak.speed.to_fixed(2)])
   }
@@ -165,19 +169,23 @@ fn peak_list(found: Analysis) -> Text {
 fn stretch_list(found: Analysis) -> Text {
   var rows: List<List<Text>> = [["shaft", "of limit", "bars"]]
   for stretch in found.stretches {
-    rows.push([found.train.shafts[stretch.shaft].name, percent(stretch.share), span(stretch.band)])
+    rows.push([
+      found.train().shafts[stretch.shaft].name,
+      percent(stretch.share),
+      span(stretch.band),
+    ])
   }
 
-  title = "Overloads that bar further speeds of {found.train.reference_name()}"
+  title = "Overloads that bar further speeds of {found.train().reference_name()}"
   section(title, rows, [:left, :right, :left])
 }
 
 fn barred_list(found: Analysis) -> Text {
   // This mustn't read as a clean result, since nothing was looked for.
-  if found.train.pulses.is_empty() { return "No speeds were checked: the file has no pulses.\n" }
+  if found.train().pulses.is_empty() { return "No speeds were checked: the file has no pulses.\n" }
 
-  scope = "of {found.train.reference_name()} from {span(found.train.running)} rpm, "
-    + "with a margin of {found.train.margin}%"
+  scope = "of {found.train().reference_name()} from {span(found.train().running)} rpm, "
+    + "with a margin of {found.train().margin}%"
   if found.barred.is_empty() { return "No barred speeds {scope}.\n" }
   rows = found.barred.map(range => {
     causes = resonance.modes_barring(range, found.resonances)
@@ -186,7 +194,7 @@ fn barred_list(found: Analysis) -> Text {
     row
   })
 
-  steps = found.train.step.map(step => ", in steps of {step} rpm") else ""
+  steps = found.train().step.map(step => ", in steps of {step} rpm") else ""
   section("Barred speeds {scope}{steps}", rows, [:right, :left, :right, :left])
 }
 

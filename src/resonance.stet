@@ -1,20 +1,19 @@
 // Finds the running speeds at which a machine's pulses meet a mode.
 import ./barred
-import ./loads { Load, Loading }
+import ./loads { Driven, Load, Verdict }
 import ./modes { Mode }
 import ./referred { Referred }
 import ./train { Margin, Pulses, Rpm, SpeedRange, Train }
-import ./vibration { Network }
 
 // `speed` is the reference's, in rpm, and `band` is the running speeds that are too near it.
-// `loading` is none if the strength of the pulses isn't known.
-pub data Resonance { speed: F64, mode: Size, pulses: Pulses, band: SpeedRange, loading: Loading? }
+// `verdict` is none if the strength of the pulses isn't known.
+pub data Resonance { speed: F64, mode: Size, pulses: Pulses, band: SpeedRange, verdict: Verdict? }
 
 // A resonance bars its band unless it's known to be harmless.
-pub fn Resonance.bars(self) -> Bool { @loading?.is_overload else true }
+pub fn Resonance.bars(self) -> Bool { @verdict?.is_overload else true }
 
 // A resonance below the running range, which the train goes through on every start and stop.
-pub data Passed { speed: F64, mode: Size, pulses: Pulses, loading: Loading? }
+pub data Passed { speed: F64, mode: Size, pulses: Pulses, verdict: Verdict? }
 
 // A shaft's highest load, and the speed of the resonance at which it has it.
 pub data Peak { load: Load, speed: F64 }
@@ -34,64 +33,38 @@ pub spec fn is_within_margin(speed: Rpm, resonant: F64, margin: Margin) -> Bool 
 
 // Says that the train can run at this speed, and that it's within the margin of the one at which
 // these pulses have the mode's frequency.
-pub spec fn is_too_near(
-  speed: Rpm,
-  mode: Mode,
-  pulses: Pulses,
-  train: Train,
-  referred: Referred,
-) -> Bool {
-  train.running.low <= speed <= train.running.high
-    and meeting_speed(mode, pulses, referred) is some(resonant)
-    and is_within_margin(speed, resonant, train.margin)
+pub spec fn is_too_near(speed: Rpm, mode: Mode, pulses: Pulses, driven: Driven) -> Bool {
+  driven.train.running.low <= speed <= driven.train.running.high
+    and meeting_speed(mode, pulses, driven.referred) is some(resonant)
+    and is_within_margin(speed, resonant, driven.train.margin)
 }
 
-// The loads at the very speed where these pulses meet the mode, if their strength is known.
-pub spec fn meeting_loads(
-  mode: Mode,
-  pulses: Pulses,
-  train: Train,
-  referred: Referred,
-) -> Loading? {
-  fresh_loading(try meeting_speed(mode, pulses, referred), pulses, train, referred)
-}
-
-// This is only for claims. It's too slow for the program, which shares the networks among its rows.
-fn fresh_loading(speed: F64, pulses: Pulses, train: Train, referred: Referred) -> Loading? {
-  loading_at(speed, pulses, train, referred, loads.networks(train, referred))
+// The verdict at the very speed where these pulses meet the mode, if their strength is known.
+pub spec fn meeting_verdict(mode: Mode, pulses: Pulses, driven: Driven) -> Verdict? {
+  verdict_at(try meeting_speed(mode, pulses, driven.referred), pulses, driven)
 }
 
 // Says that these pulses come from a `torque` line, and overload no shaft where they meet the mode.
-pub spec fn is_harmless(mode: Mode, pulses: Pulses, train: Train, referred: Referred) -> Bool {
+pub spec fn is_harmless(mode: Mode, pulses: Pulses, driven: Driven) -> Bool {
   pulses.torque is not none
-    and meeting_loads(mode, pulses, train, referred) is some(loading)
-    and not loads.overloads(loading.loads, train.shafts)
+    and meeting_verdict(mode, pulses, driven) is some(verdict)
+    and not loads.overloads(verdict.loads, driven.train.shafts)
 }
 
 // It has the loads at its own speed, and bars just if it isn't harmless.
-pub spec fn is_judged(
-  resonance: Resonance,
-  train: Train,
-  referred: Referred,
-  modes: [Mode],
-) -> Bool {
+pub spec fn is_judged(resonance: Resonance, driven: Driven, modes: [Mode]) -> Bool {
   modes.get(resonance.mode) is some(mode)
-    and identical(resonance.loading, meeting_loads(mode, resonance.pulses, train, referred))
-    and resonance.bars() == not is_harmless(mode, resonance.pulses, train, referred)
+    and identical(resonance.verdict, meeting_verdict(mode, resonance.pulses, driven))
+    and resonance.bars() == not is_harmless(mode, resonance.pulses, driven)
 }
 
 // Every mode is set against every pulse rate. Each speed that's too near is in a band that names
 // that mode and those pulses.
-pub spec fn misses_none(
-  found: [Resonance],
-  train: Train,
-  referred: Referred,
-  modes: [Mode],
-) -> Bool {
+pub spec fn misses_none(found: [Resonance], driven: Driven, modes: [Mode]) -> Bool {
   every index, mode in modes {
-    every pulses in train.pulses {
+    every pulses in driven.train.pulses {
       every speed: Rpm {
-        if is_too_near(speed, mode, pulses, train, referred) {
+        if is_too_near(speed, mode, pulses, driven) {
           any resonance in found {
             resonance.mode == index
               and resonance.pulses == pulses
@@ -105,10 +78,10 @@ pub spec fn misses_none(
 
 // It names one of the modes and one of the pulse rates, and its band is just the speeds too near
 // them.
-pub spec fn is_real(resonance: Resonance, train: Train, referred: Referred, modes: [Mode]) -> Bool {
-  resonance.mode < modes.size and train.pulses.has(resonance.pulses) and every speed: Rpm {
+pub spec fn is_real(resonance: Resonance, driven: Driven, modes: [Mode]) -> Bool {
+  resonance.mode < modes.size and driven.train.pulses.has(resonance.pulses) and every speed: Rpm {
     (resonance.band.low <= speed <= resonance.band.high)
-      == is_too_near(speed, modes[resonance.mode], resonance.pulses, train, referred)
+      == is_too_near(speed, modes[resonance.mode], resonance.pulses, driven)
   }
 }
 
@@ -122,15 +95,11 @@ pub spec fn is_listed(found: [Passed], mode: Int, pulses: Pulses) -> Bool {
   any passed in found { passed.mode == mode and passed.pulses == pulses }
 }
 
-pub spec fn misses_none_passed(
-  found: [Passed],
-  train: Train,
-  referred: Referred,
-  modes: [Mode],
-) -> Bool {
+pub spec fn misses_none_passed(found: [Passed], driven: Driven, modes: [Mode]) -> Bool {
   every index, mode in modes {
-    every pulses in train.pulses {
-      if meeting_speed(mode, pulses, referred) is some(speed) and is_passed(speed, train) {
+    every pulses in driven.train.pulses {
+      if meeting_speed(mode, pulses, driven.referred) is some(speed)
+          and is_passed(speed, driven.train) {
         is_listed(found, index, pulses)
       }
     }
@@ -139,22 +108,14 @@ pub spec fn misses_none_passed(
 
 // Each names one of the modes and one of the pulse rates, and has the speed and loads where they
 // meet.
-pub spec fn are_really_passed(
-  found: [Passed],
-  train: Train,
-  referred: Referred,
-  modes: [Mode],
-) -> Bool {
+pub spec fn are_really_passed(found: [Passed], driven: Driven, modes: [Mode]) -> Bool {
   every passed in found {
     passed.mode < modes.size
-      and train.pulses.has(passed.pulses)
-      and meeting_speed(modes[passed.mode], passed.pulses, referred) is some(speed)
+      and driven.train.pulses.has(passed.pulses)
+      and meeting_speed(modes[passed.mode], passed.pulses, driven.referred) is some(speed)
       and identical(passed.speed, speed)
-      and identical(
-        passed.loading,
-        meeting_loads(modes[passed.mode], passed.pulses, train, referred),
-      )
-      and is_passed(speed, train)
+      and identical(passed.verdict, meeting_verdict(modes[passed.mode], passed.pulses, driven))
+      and is_passed(speed, driven.train)
   }
 }
 
@@ -166,16 +127,15 @@ pub spec fn has_no_repeats(found: [Passed]) -> Bool {
 pub spec fn shows_all_met(
   passed: [Passed],
   barring: [Resonance],
-  train: Train,
-  referred: Referred,
+  driven: Driven,
   modes: [Mode],
 ) -> Bool {
   every index, mode in modes {
-    every pulses in train.pulses {
+    every pulses in driven.train.pulses {
       every speed: Rpm {
-        if speed <= train.running.high
-            and meeting_speed(mode, pulses, referred) is some(resonant)
-            and is_within_margin(speed, resonant, train.margin) {
+        if speed <= driven.train.running.high
+            and meeting_speed(mode, pulses, driven.referred) is some(resonant)
+            and is_within_margin(speed, resonant, driven.train.margin) {
           is_listed(passed, index, pulses)
             or any resonance in barring { resonance.mode == index and resonance.pulses == pulses }
         }
@@ -187,23 +147,22 @@ pub spec fn shows_all_met(
 pub proof fn lists_leave_no_gap(
   passed: [Passed],
   barring: [Resonance],
-  train: Train,
-  referred: Referred,
+  driven: Driven,
   modes: [Mode],
 ) {
-  require misses_none_passed(passed, train, referred, modes)
-  require misses_none(barring, train, referred, modes)
-  claim shows_all_met(passed, barring, train, referred, modes)
+  require misses_none_passed(passed, driven, modes)
+  require misses_none(barring, driven, modes)
+  claim shows_all_met(passed, barring, driven, modes)
 
   // The margin of a resonance that isn't passed reaches at least as high as the low speed.
   prove every mode in modes {
-    every pulses in train.pulses {
+    every pulses in driven.train.pulses {
       every speed: Rpm {
-        if speed <= train.running.high
-            and meeting_speed(mode, pulses, referred) is some(resonant)
-            and is_within_margin(speed, resonant, train.margin) {
-          is_passed(resonant, train)
-            or is_too_near(max(speed, train.running.low), mode, pulses, train, referred)
+        if speed <= driven.train.running.high
+            and meeting_speed(mode, pulses, driven.referred) is some(resonant)
+            and is_within_margin(speed, resonant, driven.train.margin) {
+          is_passed(resonant, driven.train)
+            or is_too_near(max(speed, driven.train.running.low), mode, pulses, driven)
         }
       }
     }
@@ -213,21 +172,19 @@ pub proof fn lists_leave_no_gap(
 pub proof fn bands_bar_just_the_harmful(
   bands: [SpeedRange],
   found: [Resonance],
-  train: Train,
-  referred: Referred,
+  driven: Driven,
   modes: [Mode],
 ) {
   require bands == found.filter(each => each.bars()).map(each => each.band)
-  require misses_none(found, train, referred, modes)
+  require misses_none(found, driven, modes)
   require every each in found {
-    is_real(each, train, referred, modes) and is_judged(each, train, referred, modes)
+    is_real(each, driven, modes) and is_judged(each, driven, modes)
   }
 
   claim every speed: Rpm {
     barred.covers(bands, speed) == any mode in modes {
-      any pulses in train.pulses {
-        is_too_near(speed, mode, pulses, train, referred)
-          and not is_harmless(mode, pulses, train, referred)
+      any pulses in driven.train.pulses {
+        is_too_near(speed, mode, pulses, driven) and not is_harmless(mode, pulses, driven)
       }
     }
   }
@@ -240,29 +197,29 @@ pub proof fn bands_bar_just_the_harmful(
 
 // Returns the resonances that are near some running speed, harmless or not, slowest first. One
 // that's just outside the running range counts if its margin reaches in.
-pub fn find(train: Train, referred: Referred, modes: [Mode]) -> List<Resonance> {
-  claim misses_none(result, train, referred, modes)
-  claim every resonance in result { is_real(resonance, train, referred, modes) }
-  claim every resonance in result { is_judged(resonance, train, referred, modes) }
+pub fn find(driven: Driven, modes: [Mode]) -> List<Resonance> {
+  claim misses_none(result, driven, modes)
+  claim every resonance in result { is_real(resonance, driven, modes) }
+  claim every resonance in result { is_judged(resonance, driven, modes) }
   claim every resonance in result {
-    train.running.low <= resonance.band.low and resonance.band.high <= train.running.high
+    driven.train.running.low <= resonance.band.low
+      and resonance.band.high <= driven.train.running.high
   }
 
-  driven = loads.networks(train, referred)
   var found = List<Resonance>()
   for index, mode in modes {
     // Each earlier mode has been set against all of the pulses,
-    invariant misses_none(found, train, referred, modes[..index])
-    invariant every resonance in found { is_judged(resonance, train, referred, modes) }
+    invariant misses_none(found, driven, modes[..index])
+    invariant every resonance in found { is_judged(resonance, driven, modes) }
 
-    for at, pulses in train.pulses {
-      invariant misses_none(found, train, referred, modes[..index])
-      invariant every resonance in found { is_judged(resonance, train, referred, modes) }
+    for at, pulses in driven.train.pulses {
+      invariant misses_none(found, driven, modes[..index])
+      invariant every resonance in found { is_judged(resonance, driven, modes) }
 
       // and this mode against the earlier ones.
-      invariant every done in train.pulses[..at] {
+      invariant every done in driven.train.pulses[..at] {
         every speed: Rpm {
-          if is_too_near(speed, mode, done, train, referred) {
+          if is_too_near(speed, mode, done, driven) {
             any resonance in found {
               resonance.mode == index
                 and resonance.pulses == done
@@ -272,10 +229,10 @@ pub fn find(train: Train, referred: Referred, modes: [Mode]) -> List<Resonance> 
         }
       }
 
-      speed = resonant_speed(mode, pulses, referred)
-      band = band_around(speed, train.margin, train.running) else continue
-      loading = loading_at(speed, pulses, train, referred, driven)
-      found.push(Resonance { speed, mode: index, pulses, band, loading })
+      speed = resonant_speed(mode, pulses, driven.referred)
+      band = band_around(speed, driven.train.margin, driven.train.running) else continue
+      verdict = verdict_at(speed, pulses, driven)
+      found.push(Resonance { speed, mode: index, pulses, band, verdict })
     }
   }
 
@@ -284,36 +241,37 @@ pub fn find(train: Train, referred: Referred, modes: [Mode]) -> List<Resonance> 
 }
 
 // Returns the resonances below the running range, slowest first.
-pub fn find_passed(train: Train, referred: Referred, modes: [Mode]) -> List<Passed> {
-  claim misses_none_passed(result, train, referred, modes)
-  claim are_really_passed(result, train, referred, modes)
-  claim if train.pulses.all_distinct(pulses => pulses) { has_no_repeats(result) }
+pub fn find_passed(driven: Driven, modes: [Mode]) -> List<Passed> {
+  claim misses_none_passed(result, driven, modes)
+  claim are_really_passed(result, driven, modes)
+  claim if driven.train.pulses.all_distinct(pulses => pulses) { has_no_repeats(result) }
 
-  driven = loads.networks(train, referred)
   var found = List<Passed>()
   for index, mode in modes {
     // Each earlier mode has been set against all of the pulses.
-    invariant misses_none_passed(found, train, referred, modes[..index])
+    invariant misses_none_passed(found, driven, modes[..index])
 
-    for at, pulses in train.pulses {
-      invariant are_really_passed(found, train, referred, modes)
-      invariant if train.pulses.all_distinct(each => each) { has_no_repeats(found) }
+    for at, pulses in driven.train.pulses {
+      invariant are_really_passed(found, driven, modes)
+      invariant if driven.train.pulses.all_distinct(each => each) { has_no_repeats(found) }
 
       // All that's listed comes from an earlier pair, so this pair can't be a repeat.
       invariant every passed in found {
-        passed.mode < index or (passed.mode == index and train.pulses[..at].has(passed.pulses))
+        passed.mode < index
+          or (passed.mode == index and driven.train.pulses[..at].has(passed.pulses))
       }
 
-      invariant every done in train.pulses[..at] {
-        if meeting_speed(mode, done, referred) is some(met) and is_passed(met, train) {
+      invariant every done in driven.train.pulses[..at] {
+        if meeting_speed(mode, done, driven.referred) is some(met)
+            and is_passed(met, driven.train) {
           is_listed(found, index, done)
         }
       }
 
-      speed = resonant_speed(mode, pulses, referred)
-      if is_below_range(speed, train) {
-        loading = loading_at(speed, pulses, train, referred, driven)
-        found.push(Passed { speed, mode: index, pulses, loading })
+      speed = resonant_speed(mode, pulses, driven.referred)
+      if is_below_range(speed, driven.train) {
+        verdict = verdict_at(speed, pulses, driven)
+        found.push(Passed { speed, mode: index, pulses, verdict })
       }
     }
   }
@@ -363,11 +321,11 @@ pub fn modes_barring(range: SpeedRange, resonances: [Resonance]) -> List<Size> {
 // Returns a Peak for each shaft, or none at all if no resonance has loads. The resonances come
 // slowest first, so the slowest wins a tie.
 pub fn highest_loads(resonances: [Resonance], shaft_count: Size) -> List<Peak> {
-  if resonances.all(resonance => resonance.loading is none) { return [] }
+  if resonances.all(resonance => resonance.verdict is none) { return [] }
   List.filled_by(shaft_count, shaft => {
     candidates = resonances.filter_map(resonance => {
-      loading = try resonance.loading
-      Peak { load: loading.loads[shaft], speed: resonance.speed }
+      verdict = try resonance.verdict
+      Peak { load: verdict.loads[shaft], speed: resonance.speed }
     })
 
     candidates[loads.first_highest(candidates.map(peak => F64(peak.load)))]
@@ -380,14 +338,8 @@ pub fn resonant_speed(mode: Mode, pulses: Pulses, referred: Referred) -> F64 {
   60.0 * mode.frequency / per_reference_turn
 }
 
-fn loading_at(
-  speed: F64,
-  pulses: Pulses,
-  train: Train,
-  referred: Referred,
-  driven: [Network],
-) -> Loading? {
-  loads.at_speed(speed, try pulses.torque, train, referred, driven)
+fn verdict_at(speed: F64, pulses: Pulses, driven: Driven) -> Verdict? {
+  driven.judge(speed, try pulses.torque)
 }
 
 fn is_below_range(speed: F64, train: Train) -> Bool {

@@ -1,7 +1,7 @@
 import random
 import ./analysis
-import ./parse
 import ./samples
+import ./setup { driven_train }
 
 fn band(speed: F64, margin: Margin = 10.0) -> Text {
   found = band_around(speed, margin, SpeedRange { low: 500, high: 2000 }) else return "clear"
@@ -23,9 +23,9 @@ test "a resonance that's slower than 0.01 rpm is barred from a standstill" {
 }
 
 test "a machine that's geared up meets a mode at a lower speed of the reference" {
-  train =
-    parse.parse("mass a 1\nmass b 1\nmesh a 60 b 20\npulses a 0.5 2\npulses b 5\nspeed a 0 2000")
-  found = find(train, referred.refer(train), [Mode { frequency: 50.0, angles: [], twists: [] }])
+  driven =
+    driven_train("mass a 1\nmass b 1\nmesh a 60 b 20\npulses a 0.5 2\npulses b 5\nspeed a 0 2000")
+  found = find(driven, [Mode { frequency: 50.0, angles: [], twists: [] }])
   expect found.map(resonance => (resonance.speed, resonance.pulses.per_turn))
     == [(200.0, 5.0), (1500.0, 2.0)]
 }
@@ -35,28 +35,27 @@ fn modes_at(frequencies: [F64]) -> List<Mode> {
 }
 
 test "a resonance that's exactly at the low speed isn't passed, whatever the margin" {
-  train = parse.parse("mass a 1\npulses a 60\nspeed a 1000.1 2000\nmargin {each(0, 10, 99)}")
+  driven = driven_train("mass a 1\npulses a 60\nspeed a 1000.1 2000\nmargin {each(0, 10, 99)}")
   around = modes_at([1000.0999999999999, 1000.1, 1000.1000000000001])
-  expect find_passed(train, referred.refer(train), around).map(passed => passed.mode) == [0]
+  expect find_passed(driven, around).map(passed => passed.mode) == [0]
 }
 
 // Above 7e13 rpm, floats are more than 0.01 apart, so rounding can move a margin off its resonance.
 test "a resonance at the low speed is in one of the lists, however fast that is" {
   speed = each(954.93, 91094483588785.25, 112988800944759.83, 225977601889519.66)
-  train = parse.parse("mass a 1\npulses a 60\nmargin 0\nspeed a {speed} 900000000000000")
+  driven = driven_train("mass a 1\npulses a 60\nmargin 0\nspeed a {speed} 900000000000000")
 
   // Some of these give just that speed, once they're rounded.
   around = modes_at([F64.from_bits(speed.bits() - 2 + u64(each(0..=4)))])
-  equivalent = referred.refer(train)
-  expect find_passed(train, equivalent, around).size + find(train, equivalent, around).size > 0
+  expect find_passed(driven, around).size + find(driven, around).size > 0
 }
 
 test "in both lists, ties go by mode and then by the order of the pulses" {
-  train =
-    parse.parse("mass a 1\nmass b 1\nmesh a 40 b 20\npulses b 2 1\npulses a 2\nspeed a 310 900")
-  (equivalent, octave) = (referred.refer(train), modes_at([10.0, 20.0]))
-  passed = find_passed(train, equivalent, octave).map(row => (row.speed, row.mode, row.pulses.mass))
-  barring = find(train, equivalent, octave).map(row => (row.speed, row.mode, row.pulses.mass))
+  driven =
+    driven_train("mass a 1\nmass b 1\nmesh a 40 b 20\npulses b 2 1\npulses a 2\nspeed a 310 900")
+  octave = modes_at([10.0, 20.0])
+  passed = find_passed(driven, octave).map(row => (row.speed, row.mode, row.pulses.mass))
+  barring = find(driven, octave).map(row => (row.speed, row.mode, row.pulses.mass))
   expect passed == [(150.0, 0, 1), (300.0, 0, 1), (300.0, 0, 0), (300.0, 1, 1)]
   expect barring[..3] == passed[1..]
 }
@@ -98,14 +97,14 @@ test "a shaft's highest load is at the slowest of the resonances that tie, and n
     mode: 0,
     pulses: Pulses { mass: 0, per_turn: 1.0 },
     band: band_of_all,
-    loading: none,
+    verdict: none,
   }
 
   rows: List<(F64, List<Load>)> = [(2.0, [100.0, 100.0, 0.0]), (3.0, [100.00009, 100.00011, 0.0])]
   known = rows.map(((speed, carried)) => Resonance {
     ..unknown,
     speed,
-    loading: Loading { loads: carried, worst: 0, own_part: 0.0, is_overload: false },
+    verdict: Verdict { loads: carried, worst: 0, own_part: 0.0, is_overload: false },
   })
 
   expect highest_loads([unknown], 3).is_empty()

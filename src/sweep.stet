@@ -4,12 +4,10 @@
 // smooth. Away from the resonances they change slowly, and even near one they have no detail that's
 // much finer than the least damping, as a share of the speed. So a survey that's finer than that
 // can measure how sharply they bend, and that limits how far a load can stray between two trials.
-import ./loads { Loading, Twists }
+import ./loads { Driven, Twists }
 import ./modes { Mode }
-import ./referred { Referred }
 import ./resonance
-import ./train { Rpm, Train }
-import ./vibration { Network }
+import ./train { Rpm }
 
 // The survey goes up in strides, and solves the train at each third of one. A stride is at most
 // this share of its speed,
@@ -34,62 +32,49 @@ pub data Pace { slope: F64, bend: F64 }
 // There are no Paces if there's no speed before that.
 pub data Trial { speed: Rpm, shares: List<F64>, is_overload: Bool, paces: List<Pace> }
 
-pub type Sweep {
-  pub readonly train: read Train,
-  pub readonly referred: read Referred,
-  driven: List<Network>,
-}
-  claim identical(@driven, loads.networks(@train, @referred))
-
 // Says that the train can run at this speed, and that some shaft's load reaches its limit there.
-pub spec fn is_overloaded(speed: Rpm, train: Train, referred: Referred) -> Bool {
-  max(train.running.low, hundredth) <= speed <= train.running.high
-    and loads.overloads(fresh_loading(speed, train, referred).loads, train.shafts)
-}
-
-// This is only for claims. The program shares the networks among its trials.
-fn fresh_loading(speed: Rpm, train: Train, referred: Referred) -> Loading {
-  twists = loads.twists_at(F64(speed), train, referred, loads.networks(train, referred))
-  loads.from_twists(twists, own: 0, train, referred)
+pub spec fn is_overloaded(speed: Rpm, driven: Driven) -> Bool {
+  max(driven.train.running.low, hundredth) <= speed <= driven.train.running.high
+    and loads.overloads(driven.loading_at(F64(speed)).loads, driven.train.shafts)
 }
 
 // It's at a running speed, and says rightly whether that's overloaded.
-pub spec fn is_sound(trial: Trial, train: Train, referred: Referred) -> Bool {
-  max(train.running.low, hundredth) <= trial.speed <= train.running.high
-    and trial.is_overload == is_overloaded(trial.speed, train, referred)
-}
-
-pub fn Sweep.new(train: Train, referred: Referred) -> Sweep {
-  claim identical(result.train, train) and identical(result.referred, referred)
-
-  Sweep { train, referred, driven: loads.networks(train, referred) }
+pub spec fn is_sound(trial: Trial, driven: Driven) -> Bool {
+  max(driven.train.running.low, hundredth) <= trial.speed <= driven.train.running.high
+    and trial.is_overload == is_overloaded(trial.speed, driven)
 }
 
 // Returns trials from 0.01 rpm or the low speed to the high speed, slowest first.
-pub fn Sweep.survey(self, modes: [Mode]) -> List<Trial> {
-  require @train.running.high >= hundredth
-  claim every trial in result { is_sound(trial, @train, @referred) }
+pub fn survey(driven: Driven, modes: [Mode]) -> List<Trial> {
+  require driven.train.running.high >= hundredth
+  claim every trial in result { is_sound(trial, driven) }
 
-  resonant = @train.pulses
+  train = driven.train
+  resonant = train.pulses
     .filter(pulses => pulses.torque is not none)
-    .flat_map(pulses => modes.map(mode => resonance.resonant_speed(mode, pulses, @referred)))
-  damping = @train.shafts.filter_map(shaft => shaft.damping).min() else panic("a shaft is damped")
+    .flat_map(pulses => modes.map(mode => resonance.resonant_speed(mode, pulses, driven.referred)))
+  damping = train.shafts.filter_map(shaft => shaft.damping).min() else panic("a shaft is damped")
 
-  var trials = List<Trial>(), speed = max(@train.running.low, hundredth)
-  var twists = @twists_at(F64(speed))
-  while speed < @train.running.high {
-    invariant identical(twists, @twists_at(F64(speed)))
-    invariant every trial in trials { is_sound(trial, @train, @referred) }
+  var trials = List<Trial>(), speed = max(train.running.low, hundredth)
+  var twists = driven.twists_at(F64(speed))
+  while speed < train.running.high {
+    invariant identical(twists, driven.twists_at(F64(speed)))
+    invariant every trial in trials { is_sound(trial, driven) }
 
-    next = speed + min(stride(F64(speed), resonant, damping), @train.running.high - speed)
-    ahead = @twists_at(F64(next))
-    paces = if next - speed > hundredth { @paces(speed, twists, next, ahead) } else { [] }
-    trials.push(@trial(speed, twists, paces))
+    next = speed + min(stride(F64(speed), resonant, damping), train.running.high - speed)
+    ahead = driven.twists_at(F64(next))
+    paces = if next - speed > hundredth {
+      paces_over(driven, speed, twists, next, ahead)
+    } else {
+      []
+    }
+
+    trials.push(trial_at(driven, speed, twists, paces))
     speed = next
     twists = ahead
   }
 
-  trials.push(@trial(speed, twists, []))
+  trials.push(trial_at(driven, speed, twists, []))
   trials
 }
 
@@ -103,10 +88,10 @@ fn stride(speed: F64, resonant: [F64], least_damping: F64) -> Rpm {
 }
 
 // Measures each shaft's Pace over a stride, given the twists at its ends.
-fn Sweep.paces(self, low: Rpm, first: [Twists], high: Rpm, last: [Twists]) -> List<Pace> {
+fn paces_over(driven: Driven, low: Rpm, first: [Twists], high: Rpm, last: [Twists]) -> List<Pace> {
   third = F64(high - low) / 3.0
-  (early, late) = (@twists_at(F64(low) + third), @twists_at(F64(high) - third))
-  List.filled_by(@train.shafts.size, index => {
+  (early, late) = (driven.twists_at(F64(low) + third), driven.twists_at(F64(high) - third))
+  List.filled_by(driven.train.shafts.size, index => {
     var moved = 0.0, turned = 0.0
     for line in 0..first.size {
       a = early[line][index].minus(first[line][index])
@@ -116,8 +101,8 @@ fn Sweep.paces(self, low: Rpm, first: [Twists], high: Rpm, last: [Twists]) -> Li
       turned += safety * max(b.minus(a).rough_size(), c.minus(b).rough_size())
     }
 
-    shaft = @train.shafts[index]
-    per_twist = loads.share(loads.real_torque(1.0, shaft, @referred), shaft)
+    shaft = driven.train.shafts[index]
+    per_twist = loads.share(driven.real_torque(1.0, shaft), shaft)
     Pace {
       slope: per_twist * (moved + turned / 2.0) / third,
       bend: per_twist * turned / (third * third),
@@ -126,13 +111,13 @@ fn Sweep.paces(self, low: Rpm, first: [Twists], high: Rpm, last: [Twists]) -> Li
 }
 
 // Adds a trial halfway between each two that leave a doubt, and returns whether there were any.
-pub fn Sweep.look_closer(
-  self,
+pub fn look_closer(
+  driven: Driven,
   edit trials: List<Trial>,
   leave_doubt: fn(Trial, Trial) -> Bool,
 ) -> Bool {
-  claim if every trial in old trials { is_sound(trial, @train, @referred) } {
-    every trial in trials { is_sound(trial, @train, @referred) }
+  claim if every trial in old trials { is_sound(trial, driven) } {
+    every trial in trials { is_sound(trial, driven) }
   }
 
   count = trials.size
@@ -142,7 +127,7 @@ pub fn Sweep.look_closer(
         and high.speed - low.speed > hundredth
         and leave_doubt(low, high) {
       middle = low.speed + (high.speed - low.speed).div(2, :floor)
-      closer.push(@trial(middle, @twists_at(F64(middle)), low.paces))
+      closer.push(trial_at(driven, middle, driven.twists_at(F64(middle)), low.paces))
     }
 
     closer.push(high)
@@ -152,14 +137,9 @@ pub fn Sweep.look_closer(
   trials.size > count
 }
 
-fn Sweep.twists_at(self, speed: F64) -> List<Twists> {
-  loads.twists_at(speed, @train, @referred, @driven)
-}
-
-fn Sweep.trial(self, speed: Rpm, twists: [Twists], take paces: List<Pace>) -> Trial {
-  loading = loads.from_twists(twists, own: 0, @train, @referred)
-  shares = List.filled_by(loading.loads.size, i => loads.share(loading.loads[i], @train.shafts[i]))
-  Trial { speed, shares, is_overload: loading.is_overload, paces }
+fn trial_at(driven: Driven, speed: Rpm, twists: [Twists], take paces: List<Pace>) -> Trial {
+  loading = driven.loading_from(twists)
+  Trial { speed, is_overload: loading.is_overload, shares: take loading.shares, paces }
 }
 
 // Returns Paces for the first trial that still hold if the later ones are dropped.

@@ -1,15 +1,13 @@
 import ./every_speed
-import ./parse
+import ./setup
 
 test "between two trials, each share keeps to its floor and its ceiling" (seed: Int) {
   input = every_speed.driven_sample(seed, decades: each(0.0, 1.0, 6.0))
-  entered = parse.parse(input)
-  if entered.shafts.is_empty() { return }
-  equivalent = referred.refer(entered)
-  sweep = Sweep(entered, equivalent)
+  (driven, found) = setup.solved(input)
+  if driven.train.shafts.is_empty() { return }
   tried = every_speed.try_all(input)
-  var trials = sweep.survey(modes.solve(equivalent))
-  expect trials[0].speed == tried[0].speed and trials.last()?.speed == entered.running.high
+  var trials = survey(driven, found)
+  expect trials[0].speed == tried[0].speed and trials.last()?.speed == driven.train.running.high
 
   // This goes on until every speed is a trial.
   loop {
@@ -29,19 +27,18 @@ test "between two trials, each share keeps to its floor and its ceiling" (seed: 
       }
     }
 
-    if not sweep.look_closer(edit trials, (_, _) => true) { break }
+    if not look_closer(driven, edit trials, (_, _) => true) { break }
   }
 
   expect trials.size == tried.size
 }
 
 test "the widest running range takes under 2,000 trials, even with the least damping" {
-  entered = parse.parse(
+  (driven, found) = setup.solved(
     "speed a 0 92233720368547758.07\nmass a 2\nmass b 2\nshaft s a b 1e4\n"
       + "torque 1 100 a\ndamping 0.1 s\nlimit 150 s"
   )
-  equivalent = referred.refer(entered)
-  trials = Sweep(entered, equivalent).survey(modes.solve(equivalent))
-  expect trials[0].speed == 0.01 and trials.last()?.speed == entered.running.high
+  trials = survey(driven, found)
+  expect trials[0].speed == 0.01 and trials.last()?.speed == driven.train.running.high
   expect trials.size < 2000
 }
