@@ -1,5 +1,6 @@
 // Takes a train's file through every step. It either refuses the train or has all of the results.
 import ./barred
+import ./checks
 import ./loads { Driven }
 import ./modes { Mode }
 import ./overload { Stretch }
@@ -52,12 +53,7 @@ pub fn analyze(input: [u8]) -> Analysis {
     parse.parse(input) returns train and identical(result.driven.train, train)
   }
 
-  // If there's a `torque` line, every `fires` line is on a mass that one of them drives.
-  claim if succeeds and not result.driven.train.torques.is_empty() {
-    every index, mass in result.driven.train.masses {
-      mass.firing is none or any torque in result.driven.train.torques { torque.masses.has(index) }
-    }
-  }
+  claim if succeeds { checks.uses_all_firing_angles(result.driven.train) }
 
   claim if succeeds {
     referred.is_equivalent(result.driven.referred, result.driven.train)
@@ -133,10 +129,7 @@ pub fn analyze(input: [u8]) -> Analysis {
     resonance.shows_all_met(result.passed, result.resonances, result.driven, result.modes)
   }
 
-  entered = parse.parse(input)
-  equivalent = referred.refer(entered)
-  loads.check_firing(entered)  // This comes last, so that any other mistake is reported first.
-  driven = Driven(entered, equivalent)
+  driven = checks.accept(input)
   found = modes.solve(driven.referred)
   resonances = resonance.find(driven, found)
   passed = resonance.find_passed(driven, found)

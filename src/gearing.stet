@@ -56,23 +56,6 @@ pub fn speeds(train: Train) -> List<Ratio> {
   found
 }
 
-// A torque has just one frequency, so this refuses one whose masses don't all turn alike.
-pub fn check_torques(train: Train, ratios: [Ratio]) {
-  for torque in train.torques {
-    first = torque.masses[0]
-    for mass in torque.masses {
-      if not ratio.are_in_proportion(ratios[mass], 1, ratios[first], 1) {
-        fail Refusal {
-          line: torque.line,
-          reason: "the masses of a torque need the same speed ratio, "
-            + "but '{train.masses[mass].name}' has {ratios[mass].text()} "
-            + "and '{train.masses[first].name}' has {ratios[first].text()}",
-        }
-      }
-    }
-  }
-}
-
 fn links_of(train: Train) -> List<Link> {
   shafts = train.shafts.map(shaft => Link {
     line: shaft.line,

@@ -3,7 +3,7 @@ import big { Integer }
 import math { tau }
 import ./complex { Complex }
 import ./referred { Referred }
-import ./train { FiringAngle, Quantity, Refusal, Shaft, Torque, Train }
+import ./train { FiringAngle, Quantity, Shaft, Torque, Train }
 import ./vibration { Network }
 
 // Loads, limits or shares that are this close for their size count as equal.
@@ -44,26 +44,6 @@ pub spec fn overloads(loads: [Load], shafts: [Shaft]) -> Bool {
       and shaft.limit is some(limit)
       and (load >= limit or load.is_near(limit, 1e-6 * limit))
   }
-}
-
-// Refuses the first `fires` line that no `torque` line would use. It's likely to be on the wrong
-// mass, which would leave the right one with a single cylinder.
-pub fn check_firing(train: Train) {
-  claim succeeds
-    == (train.torques.is_empty() or every index, mass in train.masses {
-      mass.firing is none or any torque in train.torques { torque.masses.has(index) }
-    })
-
-  if train.torques.is_empty() { return }
-  var unused = List<(Int, Text)>()
-  for index, mass in train.masses {
-    firing = mass.firing else continue
-    if train.torques.any(torque => torque.masses.has(index)) { continue }
-    unused.push((firing.line, mass.name))
-  }
-
-  (line, name) = unused.min_by(each => each.0) else return
-  fail Refusal { line, reason: "'{name}' has firing angles, but no torque line names it" }
 }
 
 pub fn Driven.new(take train: Train, take referred: Referred) -> Driven {

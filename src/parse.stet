@@ -1,4 +1,5 @@
-// Reads a train from its file, which has one statement on each line, in any order.
+// Reads a train from its file, which has one statement on each line, in any order. Whether its
+// parts fit together is left to checks.stet.
 import unicode
 import ./train {
   Damping, Firing, FiringAngle, Margin, Mass, Mesh, Pulses, Quantity, Refusal, Rpm, Shaft,
@@ -60,7 +61,7 @@ pub fn parse(input: [u8]) -> Train {
       :pulses => draft.add_pulses(statement)
       :margin => draft.set_margin(statement)
       :torque => draft.add_torque(statement)
-      :fires => draft.set_cylinders(statement)
+      :fires => draft.set_firing(statement)
       :damping => draft.set_damping(statement)
       :limit => draft.set_limit(statement)
       :step => draft.set_step(statement)
@@ -192,7 +193,7 @@ fn Draft.add_torque(edit self, statement: Statement) {
   @torques.push(Torque { line: statement.line, per_turn, size, masses })
 }
 
-fn Draft.set_cylinders(edit self, statement: Statement) {
+fn Draft.set_firing(edit self, statement: Statement) {
   [name, _, ..] = statement.words else fail statement.wrong_form()
   mass = @find_mass(statement, name)
   if @masses[mass].firing is not none {
@@ -238,13 +239,6 @@ fn Draft.finish(self) -> Train {
     fail Refusal { reason: "no mass has any inertia" }
   }
 
-  if not @torques.is_empty() {
-    for shaft in @shafts {
-      if shaft.damping is none { fail shaft_needs(shaft, :damping) }
-      if shaft.limit is none { fail shaft_needs(shaft, :limit) }
-    }
-  }
-
   Train {
     masses: @masses,
     shafts: @shafts,
@@ -260,13 +254,6 @@ fn Draft.finish(self) -> Train {
 
 fn missing(keyword: Keyword) -> Refusal {
   Refusal { reason: "the file needs a line '{keyword.form}'" }
-}
-
-fn shaft_needs(shaft: Shaft, keyword: Keyword) -> Refusal {
-  Refusal {
-    line: shaft.line,
-    reason: "'{shaft.name}' needs a {keyword.name}, since the file has a torque line",
-  }
 }
 
 fn Draft.find_mass(self, statement: Statement, name: Str) -> Size {

@@ -156,16 +156,6 @@ test "a wrong torque line is refused, and named" {
   expect refusal_of(two_masses + line) == "line 4: {reason}"
 }
 
-test "with a torque line, every shaft needs a damping and a limit" {
-  (lines, verdict) = each(
-    ("damping 2 s\nlimit 9 s t", "line 5: 't' needs a damping, since the file has a torque line"),
-    ("damping 2 s t\nlimit 9 t", "line 4: 's' needs a limit, since the file has a torque line"),
-    ("damping 2 s t\nlimit 9 s t", "accepted"),
-  )
-  expect refusal_of("{two_masses}{two_shafts}torque 1 5 a\n{lines}") == verdict
-  expect refusal_of("{two_masses}{two_shafts}{lines}") == "accepted"
-}
-
 expect parse(two_masses).step is none
 
 test "a step is written as a speed is" {

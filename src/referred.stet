@@ -48,11 +48,11 @@ spec fn refers_shaft(spring: Spring, shaft: train.Shaft, masses: [Mass]) -> Bool
     and spring.stiffness == shaft.stiffness * from.speed * from.speed
 }
 
-pub fn refer(train: Train) -> Referred {
+// `ratios` has each mass's speed.
+pub fn refer(train: Train, ratios: [Ratio]) -> Referred {
+  proved require gearing.speeds_fit(train, ratios)
   claim if succeeds { is_equivalent(result, train) }
 
-  ratios = gearing.speeds(train)
-  gearing.check_torques(train, ratios)
   grouped = bodies.group(train.masses.size, train.meshes)
 
   var masses = List<Mass>()

@@ -1,5 +1,6 @@
 // Takes a file through the program's earlier steps, for the tests of a later one.
 import ./analysis
+import ./gearing
 import ./loads { Driven }
 import ./modes { Mode }
 import ./parse
@@ -11,9 +12,10 @@ pub fn refusal_of(input: [u8]) -> Text {
   "accepted"
 }
 
+// This skips the checks on `torque` lines, so that a test may give firing angles to every mass.
 pub fn driven_train(input: Str) -> Driven {
   entered = parse.parse(input)
-  Driven(entered, referred.refer(entered))
+  Driven(entered, referred.refer(entered, gearing.speeds(entered)))
 }
 
 pub fn solved(input: Str) -> (Driven, List<Mode>) {
