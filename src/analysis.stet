@@ -81,9 +81,9 @@ pub fn analyze(input: [u8]) -> Analysis {
   claim if succeeds {
     every speed: Rpm {
       is_harmful = any mode in result.modes {
-        any pulses in result.driven.train.pulses {
-          resonance.is_too_near(speed, mode, pulses, result.driven)
-            and not resonance.is_harmless(mode, pulses, result.driven)
+        any source, _ in result.driven.train.sources {
+          resonance.is_too_near(speed, mode, source, result.driven)
+            and not resonance.is_harmless(mode, source, result.driven)
         }
       }
 
@@ -98,18 +98,19 @@ pub fn analyze(input: [u8]) -> Analysis {
     every stretch in result.stretches { overload.is_real(stretch, result.driven) }
   }
 
-  claim if succeeds and result.driven.train.torques.is_empty() { result.stretches.is_empty() }
+  claim if succeeds and not result.driven.train.has_torques() { result.stretches.is_empty() }
 
   // No speed is left clear beside a resonance that takes a shaft to its limit, or one of unknown
   // strength.
   claim if succeeds {
     every each in result.resonances {
-      is_unsafe = each.pulses.torque is none or any index, shaft in result.driven.train.shafts {
-        each.verdict is some(verdict)
-          and verdict.loads.get(index) is some(load)
-          and shaft.limit is some(limit)
-          and load >= limit
-      }
+      is_unsafe = result.driven.train.sources.get(each.source)?.torque is none
+        or any index, shaft in result.driven.train.shafts {
+          each.verdict is some(verdict)
+            and verdict.loads.get(index) is some(load)
+            and shaft.limit is some(limit)
+            and load >= limit
+        }
 
       every speed: Rpm {
         if is_unsafe and each.band.low <= speed <= each.band.high {
@@ -123,6 +124,7 @@ pub fn analyze(input: [u8]) -> Analysis {
     resonance.misses_none_passed(result.passed, result.driven, result.modes)
       and resonance.are_really_passed(result.passed, result.driven, result.modes)
       and resonance.has_no_repeats(result.passed)
+      and parse.repeats_no_pulses(result.driven.train.sources)
   }
 
   claim if succeeds {

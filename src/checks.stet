@@ -20,7 +20,7 @@ pub fn accept(input: [u8]) -> Driven {
 
 // With a `torque` line, every shaft needs both.
 fn check_dampings_and_limits(train: Train) {
-  if train.torques.is_empty() { return }
+  if not train.has_torques() { return }
   for shaft in train.shafts {
     if shaft.damping is none { fail shaft_needs(shaft, "damping") }
     if shaft.limit is none { fail shaft_needs(shaft, "limit") }
@@ -36,9 +36,10 @@ fn shaft_needs(shaft: Shaft, what: Str) -> Refusal {
 
 // A torque has just one frequency, so this refuses one whose masses don't all turn alike.
 fn check_torque_speeds(train: Train, ratios: [Ratio]) {
-  for torque in train.torques {
-    first = torque.masses[0]
-    for mass in torque.masses {
+  for source in train.sources {
+    torque = source.torque else continue
+    first = source.masses[0]
+    for mass in source.masses {
       if not ratio.are_in_proportion(ratios[mass], 1, ratios[first], 1) {
         fail Refusal {
           line: torque.line,
@@ -53,8 +54,9 @@ fn check_torque_speeds(train: Train, ratios: [Ratio]) {
 
 // If there's a `torque` line, every `fires` line is on a mass that one of them drives.
 pub spec fn uses_all_firing_angles(train: Train) -> Bool {
-  train.torques.is_empty() or every index, mass in train.masses {
-    mass.firing is none or any torque in train.torques { torque.masses.has(index) }
+  not train.has_torques() or every index, mass in train.masses {
+    mass.firing is none
+      or any source in train.sources { source.torque is not none and source.masses.has(index) }
   }
 }
 
@@ -63,11 +65,12 @@ pub spec fn uses_all_firing_angles(train: Train) -> Bool {
 fn check_firing(train: Train) {
   claim succeeds == uses_all_firing_angles(train)
 
-  if train.torques.is_empty() { return }
+  torques = train.sources.filter(source => source.torque is not none)
+  if torques.is_empty() { return }
   var unused = List<(Int, Text)>()
   for index, mass in train.masses {
     firing = mass.firing else continue
-    if train.torques.any(torque => torque.masses.has(index)) { continue }
+    if torques.any(source => source.masses.has(index)) { continue }
     unused.push((firing.line, mass.name))
   }
 

@@ -3,7 +3,7 @@ import big { Integer }
 import math { tau }
 import ./complex { Complex }
 import ./referred { Referred }
-import ./train { FiringAngle, Quantity, Shaft, Torque, Train }
+import ./train { FiringAngle, Quantity, Shaft, Source, Train }
 import ./vibration { Network }
 
 // Loads, limits or shares that are this close for their size count as equal.
@@ -19,14 +19,12 @@ pub type Load = F64 where 0.0 <= it <= F64.max_value()
 // One line's referred twist in each shaft.
 pub type Twists = List<Complex>
 
-// A train, ready to give its loads at any speed. There's a network for each `torque` line, which is
-// the train as that line alone drives it.
-pub type Driven {
-  pub readonly train: Train,
-  pub readonly referred: Referred,
-  networks: List<Network>,
-}
-  claim identical(@networks, networks(@train, @referred))
+// The train as one `torque` line alone drives it. `source` is its position in `Train.sources`.
+data Drive { source: Size, network: Network }
+
+// A train, ready to give its loads at any speed. There's a Drive for each `torque` line.
+pub type Driven { pub readonly train: Train, pub readonly referred: Referred, drives: List<Drive> }
+  claim identical(@drives, drives_of(@train, @referred))
 
 // Each shaft's load at one speed, and that as a share of its limit. `parts` has what each `torque`
 // line adds to each load.
@@ -49,24 +47,34 @@ pub spec fn overloads(loads: [Load], shafts: [Shaft]) -> Bool {
 pub fn Driven.new(take train: Train, take referred: Referred) -> Driven {
   claim identical(result.train, old train) and identical(result.referred, old referred)
 
-  Driven { networks: networks(train, referred), train, referred }
+  Driven { drives: drives_of(train, referred), train, referred }
 }
 
-fn networks(train: Train, referred: Referred) -> List<Network> {
-  train.torques.map(torque => {
+fn drives_of(train: Train, referred: Referred) -> List<Drive> {
+  var drives = List<Drive>()
+  for index, source in train.sources {
+    torque = source.torque else continue
     dampings = train.shafts.map(shaft => shaft.damping else panic("a driven train is damped"))
-    Network(referred, dampings, referred_torques(torque, train, referred))
-  })
+    on_body = referred_torques(source, torque.size, train, referred)
+    drives.push(Drive { source: index, network: Network(referred, dampings, on_body) })
+  }
+
+  drives
 }
 
 // Returns the torque on each body. One that turns n times as fast does n times the work.
-fn referred_torques(torque: Torque, train: Train, referred: Referred) -> List<Complex> {
+fn referred_torques(
+  source: Source,
+  size: Quantity,
+  train: Train,
+  referred: Referred,
+) -> List<Complex> {
   var on_body = List.filled(referred.body_count, complex.zero)
-  for index in torque.masses {
+  for index in source.masses {
     mass = referred.masses[index]
     for angle in train.masses[index].cylinders() {
-      phase = -tau * lag(torque.per_turn, angle)
-      pulse = Complex { re: phase.cos(), im: phase.sin() }.scaled(torque.size * mass.speed)
+      phase = -tau * lag(source.per_turn, angle)
+      pulse = Complex { re: phase.cos(), im: phase.sin() }.scaled(size * mass.speed)
       on_body[mass.body] = on_body[mass.body].plus(pulse)
     }
   }
@@ -86,12 +94,19 @@ fn lag(per_turn: Quantity, angle: FiringAngle) -> F64 {
   division.remainder.divide_to_float(cycle) else panic("it's less than 1")
 }
 
-// Judges a resonance of the `torque` line `own`, at which the reference runs at `speed` rpm.
-pub fn Driven.judge(self, speed: F64, own: Size) -> Verdict {
+// Returns how often a source pulses in one of the reference's turns.
+pub fn Driven.per_reference_turn(self, source: Size) -> F64 {
+  pulsing = @train.sources[source]
+  pulsing.per_turn * @referred.masses[pulsing.masses[0]].speed.abs()
+}
+
+// Judges a resonance at `speed` rpm, whose `source` has to be a `torque` line.
+pub fn Driven.judge(self, speed: F64, source: Size) -> Verdict {
   claim identical(result.loads, @loading_at(speed).loads)
   claim result.is_overload == overloads(result.loads, @train.shafts)
 
   Loading { parts, loads, shares, is_overload } = @loading_at(speed)
+  own = @drives.find_where(drive => drive.source == source) else panic("it's a torque line")
   worst = first_highest(shares)
   Verdict { loads, worst, own_part: parts[own][worst], is_overload }
 }
@@ -106,10 +121,8 @@ pub fn Driven.loading_at(self, speed: F64) -> Loading {
 
 // Returns the twists that each `torque` line gives at that speed.
 pub fn Driven.twists_at(self, speed: F64) -> List<Twists> {
-  List.filled_by(@networks.size, line => {
-    torque = @train.torques[line]
-    per_reference_turn = torque.per_turn * @referred.masses[torque.masses[0]].speed.abs()
-    @networks[line].twists(speed * per_reference_turn * tau / 60.0)
+  @drives.map(drive => {
+    drive.network.twists(speed * @per_reference_turn(drive.source) * tau / 60.0)
   })
 }
 

@@ -32,10 +32,10 @@ pub spec fn is_real(stretch: Stretch, driven: Driven) -> Bool {
 // Returns the stretches that bar some speed which the `resonant` bands don't, slowest first.
 pub fn find(driven: Driven, modes: [Mode], resonant: [SpeedRange]) -> List<Stretch> {
   claim every stretch in result { is_real(stretch, driven) }
-  claim if driven.train.torques.is_empty() { result.is_empty() }
+  claim if not driven.train.has_torques() { result.is_empty() }
 
   train = driven.train
-  if train.torques.is_empty() or train.shafts.is_empty() or train.running.high < hundredth {
+  if not train.has_torques() or train.shafts.is_empty() or train.running.high < hundredth {
     return []
   }
 

@@ -2,7 +2,7 @@
 // parts fit together is left to checks.stet.
 import unicode
 import ./train {
-  Damping, Firing, FiringAngle, Margin, Mass, Mesh, Pulses, Quantity, Refusal, Rpm, Shaft,
+  Damping, Firing, FiringAngle, Margin, Mass, Mesh, Quantity, Refusal, Rpm, Shaft, Source,
   SpeedRange, Step, Teeth, Torque, Train,
 }
 
@@ -32,26 +32,27 @@ type Draft {
   shafts: List<Shaft> = [],
   meshes: List<Mesh> = [],
   speed: (Size, SpeedRange)? = none,
-  pulses: List<Pulses> = [],
-  torques: List<Torque> = [],
+  sources: List<Source> = [],
   margin: Margin? = none,
   step: Step? = none,
 }
 
+// No mass has the same count from `pulses` twice. A `torque` line counts even if it's a repeat.
+pub spec fn repeats_no_pulses(sources: [Source]) -> Bool {
+  every j in 0..sources.size {
+    every i in 0..j { sources[j].torque is not none or sources[i] != sources[j] }
+  }
+}
+
 pub fn parse(input: [u8]) -> Train {
-  claim if succeeds { result.pulses.all_distinct(pulses => pulses) }
+  claim if succeeds { repeats_no_pulses(result.sources) }
 
   text = input.utf8() else fail Refusal { reason: "the file isn't UTF-8 text" }
   statements = split_statements(text.trim_prefix("\u{feff}"))
 
   var draft = Draft {}
   for statement in statements.sorted_by(statement => statement.keyword.round) {
-    invariant draft.pulses.all_distinct(pulses => pulses)
-
-    // A `torque` line gets the next position, so even a repeat differs from all earlier pulses.
-    invariant every pulses in draft.pulses {
-      if pulses.torque is some(torque) { torque < draft.torques.size }
-    }
+    invariant repeats_no_pulses(draft.sources)
 
     match statement.keyword {
       :mass => draft.add_mass(statement)
@@ -172,7 +173,7 @@ fn Draft.add_pulses(edit self, statement: Statement) {
   mass = @find_mass(statement, name)
   for word in statement.words[1..] {
     per_turn = statement.quantity(word, "a count of pulses is a number")
-    _ = @pulses.push_unique(Pulses { mass, per_turn })
+    _ = @sources.push_unique(Source { per_turn, masses: [mass] })
   }
 }
 
@@ -189,8 +190,7 @@ fn Draft.add_torque(edit self, statement: Statement) {
   names = statement.words[2..]
   statement.refuse_repeats(names)
   masses = names.map(name => @find_mass(statement, name))
-  @pulses.push(Pulses { mass: masses[0], per_turn, torque: @torques.size })
-  @torques.push(Torque { line: statement.line, per_turn, size, masses })
+  @sources.push(Source { per_turn, masses, torque: Torque { line: statement.line, size } })
 }
 
 fn Draft.set_firing(edit self, statement: Statement) {
@@ -243,8 +243,7 @@ fn Draft.finish(self) -> Train {
     masses: @masses,
     shafts: @shafts,
     meshes: @meshes,
-    pulses: @pulses,
-    torques: @torques,
+    sources: @sources,
     margin: @margin else default_margin,
     step: @step,
     reference,

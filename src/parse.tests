@@ -13,7 +13,7 @@ test "reads statements in any order, past comments, blank lines, CR LF and a byt
     ],
     shafts: [Shaft { line: 1, name: "s", from: 1, to: 0, stiffness: 1.5e6 }],
     meshes: [Mesh { line: 3, from: 1, from_teeth: 20, to: 2, to_teeth: 61, is_internal: true }],
-    pulses: [Pulses { mass: 2, per_turn: 0.5 }, Pulses { mass: 2, per_turn: 2.0 }],
+    sources: [Source { per_turn: 0.5, masses: [2] }, Source { per_turn: 2.0, masses: [2] }],
     margin: 7.5,
     reference: 1,
     running: SpeedRange { low: 0.5, high: 1800 },
@@ -134,14 +134,10 @@ test "a wrong firing angle, damping or limit is refused, and named" {
 
 test "every torque line counts, and takes its place among the pulses" {
   read = parse("{two_masses}torque 2 50 b a\npulses b 2\ntorque 2 50 b a\npulses b 2")
-  expect read.torques == [
-    Torque { line: 4, per_turn: 2.0, size: 50.0, masses: [1, 0] },
-    Torque { line: 6, per_turn: 2.0, size: 50.0, masses: [1, 0] },
-  ]
-  expect read.pulses == [
-    Pulses { mass: 1, per_turn: 2.0, torque: 0 },
-    Pulses { mass: 1, per_turn: 2.0 },
-    Pulses { mass: 1, per_turn: 2.0, torque: 1 },
+  expect read.sources == [
+    Source { per_turn: 2.0, masses: [1, 0], torque: Torque { line: 4, size: 50.0 } },
+    Source { per_turn: 2.0, masses: [1] },
+    Source { per_turn: 2.0, masses: [1, 0], torque: Torque { line: 6, size: 50.0 } },
   ]
 }
 

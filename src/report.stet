@@ -7,7 +7,7 @@ import ./modes { Mode }
 import ./referred { Referred }
 import ./resonance
 import ./strain { Strain }
-import ./train { Pulses, SpeedRange, Train }
+import ./train { SpeedRange, Train }
 
 pub fn write(found: Analysis, with_shapes: Bool) -> Text {
   var sections: List<Text> = [referred_masses(found.train(), found.referred())]
@@ -92,7 +92,7 @@ fn passed_list(found: Analysis) -> Text {
   var rows: List<List<Text>> = [resonance_headings(found.train())]
   for passed in found.passed {
     rows.push(
-      resonance_cells(found.train(), passed.speed, passed.mode, passed.pulses, passed.verdict)
+      resonance_cells(found.train(), passed.speed, passed.mode, passed.source, passed.verdict)
     )
   }
 
@@ -108,7 +108,7 @@ fn resonance_list(found: Analysis) -> Text {
       found.train(),
       resonance.speed,
       resonance.mode,
-      resonance.pulses,
+      resonance.source,
       resonance.verdict,
     )
     rows.push(cells + [if resonance.bars() { span(resonance.band) } else { "nothing" }])
@@ -121,13 +121,13 @@ fn resonance_list(found: Analysis) -> Text {
 // Both tables of resonances have these columns. Those about loads need a `torque` line.
 fn resonance_headings(train: Train) -> List<Text> {
   common: List<Text> = ["rpm", "mode", "pulses from", "per turn"]
-  if train.torques.is_empty() { return common }
+  if not train.has_torques() { return common }
   common + ["shaft", "load (N m)", "own part (N m)", "of limit"]
 }
 
 fn resonance_alignments(train: Train) -> List<unicode.Align> {
   common: List<unicode.Align> = [:right, :right, :left, :right]
-  if train.torques.is_empty() { return common }
+  if not train.has_torques() { return common }
   common + [:left, :right, :right, :right]
 }
 
@@ -135,24 +135,19 @@ fn resonance_cells(
   train: Train,
   speed: F64,
   mode: Size,
-  pulses: Pulses,
+  source: Size,
   verdict: Verdict?,
 ) -> List<Text> {
   common: List<Text> = [
     speed.to_fixed(2),
     "{mode + 1}",
-    source_names(train, pulses),
-    "{pulses.per_turn}",
+    train.sources[source].masses.map(mass => train.masses[mass].name).join("+"),
+    "{train.sources[source].per_turn}",
   ]
-  if train.torques.is_empty() { return common }
+  if not train.has_torques() { return common }
   known = verdict else return common + ["-", "-", "-", "-"]
   (shaft, load) = (train.shafts[known.worst], known.loads[known.worst])
   common + [shaft.name, number(load), number(known.own_part), percent(loads.share(load, shaft))]
-}
-
-fn source_names(train: Train, pulses: Pulses) -> Text {
-  torque = pulses.torque else return train.masses[pulses.mass].name
-  train.torques[torque].masses.map(mass => train.masses[mass].name).join("+")
 }
 
 fn peak_list(found: Analysis) -> Text {
@@ -182,7 +177,7 @@ fn stretch_list(found: Analysis) -> Text {
 
 fn barred_list(found: Analysis) -> Text {
   // This mustn't read as a clean result, since nothing was looked for.
-  if found.train().pulses.is_empty() { return "No speeds were checked: the file has no pulses.\n" }
+  if found.train().sources.is_empty() { return "No speeds were checked: the file has no pulses.\n" }
 
   scope = "of {found.train().reference_name()} from {span(found.train().running)} rpm, "
     + "with a margin of {found.train().margin}%"

@@ -2,26 +2,26 @@
 import ./barred
 import ./loads { Driven, Load, Verdict }
 import ./modes { Mode }
-import ./referred { Referred }
-import ./train { Margin, Pulses, Rpm, SpeedRange, Train }
+import ./train { Margin, Rpm, SpeedRange, Train }
 
 // `speed` is the reference's, in rpm, and `band` is the running speeds that are too near it.
 // `verdict` is none if the strength of the pulses isn't known.
-pub data Resonance { speed: F64, mode: Size, pulses: Pulses, band: SpeedRange, verdict: Verdict? }
+pub data Resonance { speed: F64, mode: Size, source: Size, band: SpeedRange, verdict: Verdict? }
 
 // A resonance bars its band unless it's known to be harmless.
 pub fn Resonance.bars(self) -> Bool { @verdict?.is_overload else true }
 
 // A resonance below the running range, which the train goes through on every start and stop.
-pub data Passed { speed: F64, mode: Size, pulses: Pulses, verdict: Verdict? }
+pub data Passed { speed: F64, mode: Size, source: Size, verdict: Verdict? }
 
 // A shaft's highest load, and the speed of the resonance at which it has it.
 pub data Peak { load: Load, speed: F64 }
 
 // The reference's speed at which these pulses have the mode's frequency.
-pub spec fn meeting_speed(mode: Mode, pulses: Pulses, referred: Referred) -> F64? {
-  machine = try referred.masses.get(pulses.mass)
-  60.0 * mode.frequency / (pulses.per_turn * machine.speed.abs())
+pub spec fn meeting_speed(mode: Mode, source: Size, driven: Driven) -> F64? {
+  pulsing = try driven.train.sources.get(source)
+  machine = try driven.referred.masses.get(try pulsing.masses.first())
+  60.0 * mode.frequency / (pulsing.per_turn * machine.speed.abs())
 }
 
 // The ends of the margin are rounded outward.
@@ -33,41 +33,41 @@ pub spec fn is_within_margin(speed: Rpm, resonant: F64, margin: Margin) -> Bool 
 
 // Says that the train can run at this speed, and that it's within the margin of the one at which
 // these pulses have the mode's frequency.
-pub spec fn is_too_near(speed: Rpm, mode: Mode, pulses: Pulses, driven: Driven) -> Bool {
+pub spec fn is_too_near(speed: Rpm, mode: Mode, source: Size, driven: Driven) -> Bool {
   driven.train.running.low <= speed <= driven.train.running.high
-    and meeting_speed(mode, pulses, driven.referred) is some(resonant)
+    and meeting_speed(mode, source, driven) is some(resonant)
     and is_within_margin(speed, resonant, driven.train.margin)
 }
 
 // The verdict at the very speed where these pulses meet the mode, if their strength is known.
-pub spec fn meeting_verdict(mode: Mode, pulses: Pulses, driven: Driven) -> Verdict? {
-  verdict_at(try meeting_speed(mode, pulses, driven.referred), pulses, driven)
+pub spec fn meeting_verdict(mode: Mode, source: Size, driven: Driven) -> Verdict? {
+  verdict_at(try meeting_speed(mode, source, driven), source, driven)
 }
 
 // Says that these pulses come from a `torque` line, and overload no shaft where they meet the mode.
-pub spec fn is_harmless(mode: Mode, pulses: Pulses, driven: Driven) -> Bool {
-  pulses.torque is not none
-    and meeting_verdict(mode, pulses, driven) is some(verdict)
+pub spec fn is_harmless(mode: Mode, source: Size, driven: Driven) -> Bool {
+  driven.train.sources.get(source)?.torque is not none
+    and meeting_verdict(mode, source, driven) is some(verdict)
     and not loads.overloads(verdict.loads, driven.train.shafts)
 }
 
 // It has the loads at its own speed, and bars just if it isn't harmless.
 pub spec fn is_judged(resonance: Resonance, driven: Driven, modes: [Mode]) -> Bool {
   modes.get(resonance.mode) is some(mode)
-    and identical(resonance.verdict, meeting_verdict(mode, resonance.pulses, driven))
-    and resonance.bars() == not is_harmless(mode, resonance.pulses, driven)
+    and identical(resonance.verdict, meeting_verdict(mode, resonance.source, driven))
+    and resonance.bars() == not is_harmless(mode, resonance.source, driven)
 }
 
 // Every mode is set against every pulse rate. Each speed that's too near is in a band that names
 // that mode and those pulses.
 pub spec fn misses_none(found: [Resonance], driven: Driven, modes: [Mode]) -> Bool {
   every index, mode in modes {
-    every pulses in driven.train.pulses {
+    every source, _ in driven.train.sources {
       every speed: Rpm {
-        if is_too_near(speed, mode, pulses, driven) {
+        if is_too_near(speed, mode, source, driven) {
           any resonance in found {
             resonance.mode == index
-              and resonance.pulses == pulses
+              and resonance.source == source
               and resonance.band.low <= speed <= resonance.band.high
           }
         }
@@ -79,10 +79,12 @@ pub spec fn misses_none(found: [Resonance], driven: Driven, modes: [Mode]) -> Bo
 // It names one of the modes and one of the pulse rates, and its band is just the speeds too near
 // them.
 pub spec fn is_real(resonance: Resonance, driven: Driven, modes: [Mode]) -> Bool {
-  resonance.mode < modes.size and driven.train.pulses.has(resonance.pulses) and every speed: Rpm {
-    (resonance.band.low <= speed <= resonance.band.high)
-      == is_too_near(speed, modes[resonance.mode], resonance.pulses, driven)
-  }
+  resonance.mode < modes.size
+    and resonance.source < driven.train.sources.size
+    and every speed: Rpm {
+      (resonance.band.low <= speed <= resonance.band.high)
+        == is_too_near(speed, modes[resonance.mode], resonance.source, driven)
+    }
 }
 
 // Says that this resonant speed is below the running range, or else that all of its margin is.
@@ -91,16 +93,15 @@ pub spec fn is_passed(resonant: F64, train: Train) -> Bool {
   resonant < F64(train.running.low) or (highest is some(high) and high < train.running.low)
 }
 
-pub spec fn is_listed(found: [Passed], mode: Int, pulses: Pulses) -> Bool {
-  any passed in found { passed.mode == mode and passed.pulses == pulses }
+pub spec fn is_listed(found: [Passed], mode: Int, source: Size) -> Bool {
+  any passed in found { passed.mode == mode and passed.source == source }
 }
 
 pub spec fn misses_none_passed(found: [Passed], driven: Driven, modes: [Mode]) -> Bool {
   every index, mode in modes {
-    every pulses in driven.train.pulses {
-      if meeting_speed(mode, pulses, driven.referred) is some(speed)
-          and is_passed(speed, driven.train) {
-        is_listed(found, index, pulses)
+    every source, _ in driven.train.sources {
+      if meeting_speed(mode, source, driven) is some(speed) and is_passed(speed, driven.train) {
+        is_listed(found, index, source)
       }
     }
   }
@@ -111,16 +112,16 @@ pub spec fn misses_none_passed(found: [Passed], driven: Driven, modes: [Mode]) -
 pub spec fn are_really_passed(found: [Passed], driven: Driven, modes: [Mode]) -> Bool {
   every passed in found {
     passed.mode < modes.size
-      and driven.train.pulses.has(passed.pulses)
-      and meeting_speed(modes[passed.mode], passed.pulses, driven.referred) is some(speed)
+      and passed.source < driven.train.sources.size
+      and meeting_speed(modes[passed.mode], passed.source, driven) is some(speed)
       and identical(passed.speed, speed)
-      and identical(passed.verdict, meeting_verdict(modes[passed.mode], passed.pulses, driven))
+      and identical(passed.verdict, meeting_verdict(modes[passed.mode], passed.source, driven))
       and is_passed(speed, driven.train)
   }
 }
 
 pub spec fn has_no_repeats(found: [Passed]) -> Bool {
-  found.all_distinct(passed => (passed.mode, passed.pulses))
+  found.all_distinct(passed => (passed.mode, passed.source))
 }
 
 // Between rest and top speed, the train comes near no resonance that's in neither list.
@@ -131,13 +132,13 @@ pub spec fn shows_all_met(
   modes: [Mode],
 ) -> Bool {
   every index, mode in modes {
-    every pulses in driven.train.pulses {
+    every source, _ in driven.train.sources {
       every speed: Rpm {
         if speed <= driven.train.running.high
-            and meeting_speed(mode, pulses, driven.referred) is some(resonant)
+            and meeting_speed(mode, source, driven) is some(resonant)
             and is_within_margin(speed, resonant, driven.train.margin) {
-          is_listed(passed, index, pulses)
-            or any resonance in barring { resonance.mode == index and resonance.pulses == pulses }
+          is_listed(passed, index, source)
+            or any resonance in barring { resonance.mode == index and resonance.source == source }
         }
       }
     }
@@ -156,13 +157,13 @@ pub proof fn lists_leave_no_gap(
 
   // The margin of a resonance that isn't passed reaches at least as high as the low speed.
   prove every mode in modes {
-    every pulses in driven.train.pulses {
+    every source, _ in driven.train.sources {
       every speed: Rpm {
         if speed <= driven.train.running.high
-            and meeting_speed(mode, pulses, driven.referred) is some(resonant)
+            and meeting_speed(mode, source, driven) is some(resonant)
             and is_within_margin(speed, resonant, driven.train.margin) {
           is_passed(resonant, driven.train)
-            or is_too_near(max(speed, driven.train.running.low), mode, pulses, driven)
+            or is_too_near(max(speed, driven.train.running.low), mode, source, driven)
         }
       }
     }
@@ -183,8 +184,8 @@ pub proof fn bands_bar_just_the_harmful(
 
   claim every speed: Rpm {
     barred.covers(bands, speed) == any mode in modes {
-      any pulses in driven.train.pulses {
-        is_too_near(speed, mode, pulses, driven) and not is_harmless(mode, pulses, driven)
+      any source, _ in driven.train.sources {
+        is_too_near(speed, mode, source, driven) and not is_harmless(mode, source, driven)
       }
     }
   }
@@ -212,27 +213,27 @@ pub fn find(driven: Driven, modes: [Mode]) -> List<Resonance> {
     invariant misses_none(found, driven, modes[..index])
     invariant every resonance in found { is_judged(resonance, driven, modes) }
 
-    for at, pulses in driven.train.pulses {
+    for source, _ in driven.train.sources {
       invariant misses_none(found, driven, modes[..index])
       invariant every resonance in found { is_judged(resonance, driven, modes) }
 
       // and this mode against the earlier ones.
-      invariant every done in driven.train.pulses[..at] {
+      invariant every done in 0..source {
         every speed: Rpm {
           if is_too_near(speed, mode, done, driven) {
             any resonance in found {
               resonance.mode == index
-                and resonance.pulses == done
+                and resonance.source == done
                 and resonance.band.low <= speed <= resonance.band.high
             }
           }
         }
       }
 
-      speed = resonant_speed(mode, pulses, driven.referred)
+      speed = resonant_speed(mode, source, driven)
       band = band_around(speed, driven.train.margin, driven.train.running) else continue
-      verdict = verdict_at(speed, pulses, driven)
-      found.push(Resonance { speed, mode: index, pulses, band, verdict })
+      verdict = verdict_at(speed, source, driven)
+      found.push(Resonance { speed, mode: index, source, band, verdict })
     }
   }
 
@@ -244,34 +245,32 @@ pub fn find(driven: Driven, modes: [Mode]) -> List<Resonance> {
 pub fn find_passed(driven: Driven, modes: [Mode]) -> List<Passed> {
   claim misses_none_passed(result, driven, modes)
   claim are_really_passed(result, driven, modes)
-  claim if driven.train.pulses.all_distinct(pulses => pulses) { has_no_repeats(result) }
+  claim has_no_repeats(result)
 
   var found = List<Passed>()
   for index, mode in modes {
     // Each earlier mode has been set against all of the pulses.
     invariant misses_none_passed(found, driven, modes[..index])
 
-    for at, pulses in driven.train.pulses {
+    for source, _ in driven.train.sources {
       invariant are_really_passed(found, driven, modes)
-      invariant if driven.train.pulses.all_distinct(each => each) { has_no_repeats(found) }
+      invariant has_no_repeats(found)
 
       // All that's listed comes from an earlier pair, so this pair can't be a repeat.
       invariant every passed in found {
-        passed.mode < index
-          or (passed.mode == index and driven.train.pulses[..at].has(passed.pulses))
+        passed.mode < index or (passed.mode == index and passed.source < source)
       }
 
-      invariant every done in driven.train.pulses[..at] {
-        if meeting_speed(mode, done, driven.referred) is some(met)
-            and is_passed(met, driven.train) {
+      invariant every done in 0..source {
+        if meeting_speed(mode, done, driven) is some(met) and is_passed(met, driven.train) {
           is_listed(found, index, done)
         }
       }
 
-      speed = resonant_speed(mode, pulses, driven.referred)
+      speed = resonant_speed(mode, source, driven)
       if is_below_range(speed, driven.train) {
-        verdict = verdict_at(speed, pulses, driven)
-        found.push(Passed { speed, mode: index, pulses, verdict })
+        verdict = verdict_at(speed, source, driven)
+        found.push(Passed { speed, mode: index, source, verdict })
       }
     }
   }
@@ -333,13 +332,13 @@ pub fn highest_loads(resonances: [Resonance], shaft_count: Size) -> List<Peak> {
 }
 
 // Returns the reference's speed, in rpm, at which these pulses have the mode's frequency.
-pub fn resonant_speed(mode: Mode, pulses: Pulses, referred: Referred) -> F64 {
-  per_reference_turn = pulses.per_turn * referred.masses[pulses.mass].speed.abs()
-  60.0 * mode.frequency / per_reference_turn
+pub fn resonant_speed(mode: Mode, source: Size, driven: Driven) -> F64 {
+  60.0 * mode.frequency / driven.per_reference_turn(source)
 }
 
-fn verdict_at(speed: F64, pulses: Pulses, driven: Driven) -> Verdict? {
-  driven.judge(speed, try pulses.torque)
+fn verdict_at(speed: F64, source: Size, driven: Driven) -> Verdict? {
+  if driven.train.sources[source].torque is none { return none }
+  driven.judge(speed, source)
 }
 
 fn is_below_range(speed: F64, train: Train) -> Bool {

@@ -26,8 +26,7 @@ test "a machine that's geared up meets a mode at a lower speed of the reference"
   driven =
     driven_train("mass a 1\nmass b 1\nmesh a 60 b 20\npulses a 0.5 2\npulses b 5\nspeed a 0 2000")
   found = find(driven, [Mode { frequency: 50.0, angles: [], twists: [] }])
-  expect found.map(resonance => (resonance.speed, resonance.pulses.per_turn))
-    == [(200.0, 5.0), (1500.0, 2.0)]
+  expect found.map(resonance => (resonance.speed, resonance.source)) == [(200.0, 2), (1500.0, 1)]
 }
 
 fn modes_at(frequencies: [F64]) -> List<Mode> {
@@ -54,9 +53,9 @@ test "in both lists, ties go by mode and then by the order of the pulses" {
   driven =
     driven_train("mass a 1\nmass b 1\nmesh a 40 b 20\npulses b 2 1\npulses a 2\nspeed a 310 900")
   octave = modes_at([10.0, 20.0])
-  passed = find_passed(driven, octave).map(row => (row.speed, row.mode, row.pulses.mass))
-  barring = find(driven, octave).map(row => (row.speed, row.mode, row.pulses.mass))
-  expect passed == [(150.0, 0, 1), (300.0, 0, 1), (300.0, 0, 0), (300.0, 1, 1)]
+  passed = find_passed(driven, octave).map(row => (row.speed, row.mode, row.source))
+  barring = find(driven, octave).map(row => (row.speed, row.mode, row.source))
+  expect passed == [(150.0, 0, 0), (300.0, 0, 1), (300.0, 0, 2), (300.0, 1, 0)]
   expect barring[..3] == passed[1..]
 }
 
@@ -92,13 +91,7 @@ test "a running speed is barred just when a pulse is near a mode there" (seed: I
 
 test "a shaft's highest load is at the slowest of the resonances that tie, and never at pulses" {
   band_of_all = SpeedRange { low: 0, high: 9 }
-  unknown = Resonance {
-    speed: 1.0,
-    mode: 0,
-    pulses: Pulses { mass: 0, per_turn: 1.0 },
-    band: band_of_all,
-    verdict: none,
-  }
+  unknown = Resonance { speed: 1.0, mode: 0, source: 0, band: band_of_all, verdict: none }
 
   rows: List<(F64, List<Load>)> = [(2.0, [100.0, 100.0, 0.0]), (3.0, [100.00009, 100.00011, 0.0])]
   known = rows.map(((speed, carried)) => Resonance {
@@ -120,8 +113,8 @@ test "rounding doesn't part a tie between gears" {
   input = "speed a 200 900\nmass a 1\nmass b 1\nmass c 1\nshaft s a b 1e4\nmesh b 7 c 25\n"
     + "{sources}\npulses b 7\ndamping 2 s\nlimit 9 s"
   found = analysis.analyze(input)
-  expect found.passed.map(row => row.pulses.mass) == [0, 2, 1]
-  expect found.resonances.map(row => row.pulses.mass) == [0, 2, 1]
+  expect found.passed.map(row => row.source) == [0, 1, 2]
+  expect found.resonances.map(row => row.source) == [0, 1, 2]
 }
 
 test "rounding doesn't part a tie between modes an octave apart" {
@@ -138,6 +131,6 @@ test "speeds tie just if they agree to one part in 10^12" {
   found = analysis.analyze(
     "speed a 1000 1500\nmass a 2\nmass b 2\nshaft s a b 1e4\npulses a 1\npulses b {per_turn}"
   )
-  expect found.passed.map(row => Int(row.pulses.mass)) == order
-  expect found.resonances.map(row => Int(row.pulses.mass)) == order
+  expect found.passed.map(row => Int(row.source)) == order
+  expect found.resonances.map(row => Int(row.source)) == order
 }

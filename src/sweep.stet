@@ -50,9 +50,12 @@ pub fn survey(driven: Driven, modes: [Mode]) -> List<Trial> {
   claim every trial in result { is_sound(trial, driven) }
 
   train = driven.train
-  resonant = train.pulses
-    .filter(pulses => pulses.torque is not none)
-    .flat_map(pulses => modes.map(mode => resonance.resonant_speed(mode, pulses, driven.referred)))
+  var resonant = List<F64>()
+  for index, source in train.sources {
+    if source.torque is none { continue }
+    for mode in modes { resonant.push(resonance.resonant_speed(mode, index, driven)) }
+  }
+
   damping = train.shafts.filter_map(shaft => shaft.damping).min() else panic("a shaft is damped")
 
   var trials = List<Trial>(), speed = max(train.running.low, hundredth)

@@ -59,19 +59,19 @@ pub data Mesh {
   is_internal: Bool,
 }
 
-// How often the machine at a mass pulses in one of its own turns. If the strength is known,
-// `torque` is its position in `Train.torques`, and `mass` is the first of the masses that it's on.
-pub data Pulses { mass: Size, per_turn: Quantity, torque: Size? = none }
+// What only a `torque` line gives: the amplitude of each cylinder's sinusoidal torque, in N m.
+pub data Torque { line: Int, size: Quantity }
 
-// Each cylinder on these masses gets a sinusoidal torque, with an amplitude of `size` N m.
-pub data Torque { line: Int, per_turn: Quantity, size: Quantity, masses: List<Size> }
+// A source of pulses, which come `per_turn` times in one of its masses' own turns. It's either a
+// `torque` line, or one count of a `pulses` line, which has one mass and no known strength.
+pub data Source { per_turn: Quantity, masses: List<Size>, torque: Torque? = none }
+  where not masses.is_empty()
 
 pub data Train {
   masses: List<Mass>,
   shafts: List<Shaft>,
   meshes: List<Mesh>,
-  pulses: List<Pulses>,  // These come from both `pulses` and `torque` lines, in the file's order.
-  torques: List<Torque> = [],
+  sources: List<Source>,  // These are in the file's order.
   margin: Margin,
   step: Step? = none,
   reference: Size,      // Everything is referred to the shaft that this mass is on.
@@ -79,6 +79,8 @@ pub data Train {
 }
 
 pub fn Train.reference_name(self) -> Str { @masses[@reference].name }
+
+pub fn Train.has_torques(self) -> Bool { @sources.any(source => source.torque is not none) }
 
 // Why a train is refused. `line` is none if no one line is at fault.
 pub data Refusal { line: Int? = none, reason: Text }
