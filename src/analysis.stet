@@ -5,8 +5,10 @@ import ./loads { Driven }
 import ./modes { Mode }
 import ./overload { Stretch }
 import ./parse
+import ./peaks { Peak }
 import ./referred { Referred }
-import ./resonance { Passed, Peak, Resonance }
+import ./resonance { Passed, Resonance }
+import ./resonance_rules
 import ./strain { Strain }
 import ./train { Rpm, SpeedRange, Train }
 
@@ -66,13 +68,13 @@ pub fn analyze(input: [u8]) -> Analysis {
   claim if succeeds { strain.names_all_twins(result.strains, result.modes) }
 
   claim if succeeds {
-    resonance.misses_none(result.resonances, result.driven, result.modes)
+    resonance_rules.misses_none(result.resonances, result.driven, result.modes)
   }
 
   claim if succeeds {
     every each in result.resonances {
-      resonance.is_real(each, result.driven, result.modes)
-        and resonance.is_judged(each, result.driven, result.modes)
+      resonance_rules.is_real(each, result.driven, result.modes)
+        and resonance_rules.is_judged(each, result.driven, result.modes)
     }
   }
 
@@ -82,8 +84,8 @@ pub fn analyze(input: [u8]) -> Analysis {
     every speed: Rpm {
       is_harmful = any mode in result.modes {
         any source, _ in result.driven.train.sources {
-          resonance.is_too_near(speed, mode, source, result.driven)
-            and not resonance.is_harmless(mode, source, result.driven)
+          resonance_rules.is_too_near(speed, mode, source, result.driven)
+            and not resonance_rules.is_harmless(mode, source, result.driven)
         }
       }
 
@@ -121,30 +123,30 @@ pub fn analyze(input: [u8]) -> Analysis {
   }
 
   claim if succeeds {
-    resonance.misses_none_passed(result.passed, result.driven, result.modes)
-      and resonance.are_really_passed(result.passed, result.driven, result.modes)
-      and resonance.has_no_repeats(result.passed)
+    resonance_rules.misses_none_passed(result.passed, result.driven, result.modes)
+      and resonance_rules.are_really_passed(result.passed, result.driven, result.modes)
+      and resonance_rules.has_no_repeats(result.passed)
       and parse.repeats_no_pulses(result.driven.train.sources)
   }
 
   claim if succeeds {
-    resonance.shows_all_met(result.passed, result.resonances, result.driven, result.modes)
+    resonance_rules.shows_all_met(result.passed, result.resonances, result.driven, result.modes)
   }
 
   driven = checks.accept(input)
   found = modes.solve(driven.referred)
   resonances = resonance.find(driven, found)
   passed = resonance.find_passed(driven, found)
-  proof resonance.lists_leave_no_gap(passed, resonances, driven, found)
+  proof resonance_rules.lists_leave_no_gap(passed, resonances, driven, found)
   bands = resonances.filter(each => each.bars()).map(each => each.band)
-  proof resonance.bands_bar_just_the_harmful(bands, resonances, driven, found)
+  proof resonance_rules.bands_bar_just_the_harmful(bands, resonances, driven, found)
   stretches = overload.find(driven, found, bands)
   barring = bands + stretches.map(stretch => stretch.band)
   Analysis {
     modes: found,
     strains: strain.most_strained(found, driven.referred.springs),
     passed,
-    peaks: resonance.highest_loads(resonances, driven.train.shafts.size),
+    peaks: peaks.highest_loads(resonances, driven.train.shafts.size),
     stretches,
     barred: if driven.train.step is some(step) {
       barred.in_steps(barring, step, driven.train.running)

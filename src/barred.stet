@@ -1,4 +1,5 @@
-// Rounds and merges ranges of speeds.
+// Rounds and merges the barred ranges of speeds, and says which modes bar in each.
+import ./resonance { Resonance }
 import ./train { Rpm, SpeedRange, Step }
 
 pub spec fn covers(ranges: [SpeedRange], speed: Rpm) -> Bool {
@@ -122,4 +123,29 @@ fn round_outward(range: SpeedRange, step: Step, running: SpeedRange) -> SpeedRan
     low: range.low - min(down, range.low - running.low),
     high: range.high + min(up, running.high - range.high),
   }
+}
+
+// Returns the modes that bar some speed in this range, in order and each once.
+pub fn modes_barring(range: SpeedRange, resonances: [Resonance]) -> List<Size> {
+  claim every i in 1..result.size { result[i - 1] < result[i] }
+  claim every mode: Size {
+    result.has(mode) == any resonance in resonances {
+      resonance.mode == mode and resonance.bars() and any speed: Rpm {
+        range.low <= speed <= range.high and resonance.band.low <= speed <= resonance.band.high
+      }
+    }
+  }
+
+  // If two ranges share any speed, they share the higher of their low ends.
+  prove every resonance in resonances {
+    shared = max(range.low, resonance.band.low)
+    resonance.band.overlaps(range) == (shared <= range.high and shared <= resonance.band.high)
+  }
+
+  var causes = resonances
+    .filter(resonance => resonance.bars() and resonance.band.overlaps(range))
+    .map(resonance => resonance.mode)
+  causes.sort()
+  causes.dedup()
+  causes
 }

@@ -2,6 +2,7 @@
 import printf
 import unicode
 import ./analysis { Analysis }
+import ./barred
 import ./loads { Verdict }
 import ./modes { Mode }
 import ./referred { Referred }
@@ -183,7 +184,7 @@ fn barred_list(found: Analysis) -> Text {
     + "with a margin of {found.train().margin}%"
   if found.barred.is_empty() { return "No barred speeds {scope}.\n" }
   rows = found.barred.map(range => {
-    causes = resonance.modes_barring(range, found.resonances)
+    causes = barred.modes_barring(range, found.resonances)
     cause = if causes.is_empty() { "overload" } else { mode_numbers(causes) }
     row: List<Text> = ["{range.low}", "to", "{range.high}", cause]
     row
