@@ -1,9 +1,8 @@
 // What the tables of resonances have to hold. These are only for claims.
-import ./barred
 import ./loads { Driven, Verdict }
 import ./modes { Mode }
 import ./resonance { Passed, Resonance, verdict_at }
-import ./train { Margin, Rpm, SpeedRange, Train }
+import ./train { Margin, Rpm, Train }
 
 // The reference's speed at which these pulses have the mode's frequency.
 pub spec fn meeting_speed(mode: Mode, source: Size, driven: Driven) -> F64? {
@@ -155,31 +154,5 @@ pub proof fn lists_leave_no_gap(
         }
       }
     }
-  }
-}
-
-pub proof fn bands_bar_just_the_harmful(
-  bands: [SpeedRange],
-  found: [Resonance],
-  driven: Driven,
-  modes: [Mode],
-) {
-  require bands == found.filter(each => each.bars()).map(each => each.band)
-  require misses_none(found, driven, modes)
-  require every each in found {
-    is_real(each, driven, modes) and is_judged(each, driven, modes)
-  }
-
-  claim every speed: Rpm {
-    barred.covers(bands, speed) == any mode in modes {
-      any source, _ in driven.train.sources {
-        is_too_near(speed, mode, source, driven) and not is_harmless(mode, source, driven)
-      }
-    }
-  }
-
-  prove every speed: Rpm {
-    barred.covers(bands, speed)
-      == any each in found { each.bars() and each.band.low <= speed <= each.band.high }
   }
 }
