@@ -8,18 +8,17 @@ import ./overload { Stretch }
 import ./parse
 import ./peaks { Peak }
 import ./referred { Referred }
-import ./resonance { Passed, Resonance }
+import ./resonance { Tables }
 import ./resonance_rules
 import ./strain { Strain }
 import ./train { SpeedRange, Train }
 
-// There's a Strain for each mode, and a Peak for each shaft if any of `resonances` has loads.
+// There's a Strain for each mode, and a Peak for each shaft if any near resonance has loads.
 pub data Analysis {
   driven: Driven,
   modes: List<Mode>,
   strains: List<Strain>,
-  passed: List<Passed>,
-  resonances: List<Resonance>,
+  resonances: Tables,
   peaks: List<Peak>,
   stretches: List<Stretch>,
   barred: List<SpeedRange>,
@@ -48,28 +47,21 @@ pub fn analyze(input: [u8]) -> Analysis {
   // Strain: each mode is judged with all of those that it blends with.
   claim if succeeds { strain.names_all_twins(result.strains, result.modes) }
 
-  // Resonances: each table is complete and true, and none falls between the two.
+  // Resonances: both tables are complete and true, none falls between, and none is passed twice.
   claim if succeeds {
     resonance_rules.misses_none(result.resonances, result.driven, result.modes)
   }
 
   claim if succeeds {
-    every each in result.resonances {
-      resonance_rules.is_real(each, result.driven, result.modes)
-        and resonance_rules.is_judged(each, result.driven, result.modes)
-    }
+    resonance_rules.lists_only_real_ones(result.resonances, result.driven, result.modes)
   }
 
   claim if succeeds {
-    resonance_rules.misses_none_passed(result.passed, result.driven, result.modes)
-      and resonance_rules.are_really_passed(result.passed, result.driven, result.modes)
-      and resonance_rules.has_no_repeats(result.passed)
-      and parse.repeats_no_pulses(result.driven.train.sources)
+    resonance_rules.shows_all_met(result.resonances, result.driven, result.modes)
   }
 
-  claim if succeeds {
-    resonance_rules.shows_all_met(result.passed, result.resonances, result.driven, result.modes)
-  }
+  claim if succeeds { resonance_rules.has_no_repeats(result.resonances.passed) }
+  claim if succeeds { parse.repeats_no_pulses(result.driven.train.sources) }
 
   // Margins: a resonance bars its margin unless it's harmless.
   claim if succeeds { barring_rules.bars_harmful_speeds(result) }
@@ -93,17 +85,15 @@ pub fn analyze(input: [u8]) -> Analysis {
   driven = checks.accept(input)
   found = modes.solve(driven.referred)
   resonances = resonance.find(driven, found)
-  passed = resonance.find_passed(driven, found)
-  proof resonance_rules.lists_leave_no_gap(passed, resonances, driven, found)
-  bands = resonances.filter(each => each.bars()).map(each => each.band)
+  proof resonance_rules.tables_leave_no_gap(resonances, driven, found)
+  bands = resonances.near.filter_map(each => each.barred_band())
   proof barring_rules.bands_bar_just_the_harmful(bands, resonances, driven, found)
   stretches = overload.find(driven, found, bands)
   barring = bands + stretches.map(stretch => stretch.band)
   Analysis {
     modes: found,
     strains: strain.most_strained(found, driven.referred.springs),
-    passed,
-    peaks: peaks.highest_loads(resonances, driven.train.shafts.size),
+    peaks: peaks.highest_loads(resonances.near, driven.train.shafts.size),
     stretches,
     barred: if driven.train.step is some(step) {
       barred.in_steps(barring, step, driven.train.running)

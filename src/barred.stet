@@ -130,20 +130,22 @@ pub fn modes_barring(range: SpeedRange, resonances: [Resonance]) -> List<Size> {
   claim every i in 1..result.size { result[i - 1] < result[i] }
   claim every mode: Size {
     result.has(mode) == any resonance in resonances {
-      resonance.mode == mode and resonance.bars() and any speed: Rpm {
-        range.low <= speed <= range.high and resonance.band.low <= speed <= resonance.band.high
+      resonance.mode == mode and resonance.barred_band() is some(band) and any speed: Rpm {
+        range.low <= speed <= range.high and band.low <= speed <= band.high
       }
     }
   }
 
   // If two ranges share any speed, they share the higher of their low ends.
   prove every resonance in resonances {
-    shared = max(range.low, resonance.band.low)
-    resonance.band.overlaps(range) == (shared <= range.high and shared <= resonance.band.high)
+    if resonance.barred_band() is some(band) {
+      shared = max(range.low, band.low)
+      band.overlaps(range) == (shared <= range.high and shared <= band.high)
+    }
   }
 
   var causes = resonances
-    .filter(resonance => resonance.bars() and resonance.band.overlaps(range))
+    .filter(resonance => resonance.barred_band() is some(band) and band.overlaps(range))
     .map(resonance => resonance.mode)
   causes.sort()
   causes.dedup()

@@ -3,8 +3,8 @@ import ./analysis { Analysis }
 import ./barred { covers, covers_all }
 import ./loads { Driven }
 import ./modes { Mode }
-import ./resonance { Resonance }
-import ./resonance_rules { is_harmless, is_judged, is_real, is_too_near, misses_none }
+import ./resonance { Tables }
+import ./resonance_rules { holds, is_harmless, is_too_near }
 import ./train { Rpm, SpeedRange }
 
 // Some source is too near some mode at this speed, and isn't harmless where they meet.
@@ -30,7 +30,7 @@ pub spec fn bars_harmful_speeds(found: Analysis) -> Bool {
 // strength. This is the harm itself, so it doesn't go by `is_harmless`.
 pub spec fn leaves_no_unsafe_margin_clear(found: Analysis) -> Bool {
   train = found.driven.train
-  every each in found.resonances {
+  every each in found.resonances.near {
     is_unsafe = train.sources.get(each.source)?.torque is none or any index, shaft in train.shafts {
       each.verdict is some(verdict)
         and verdict.loads.get(index) is some(load)
@@ -39,7 +39,7 @@ pub spec fn leaves_no_unsafe_margin_clear(found: Analysis) -> Bool {
     }
 
     every speed: Rpm {
-      if is_unsafe and each.band.low <= speed <= each.band.high { covers(found.barred, speed) }
+      if is_unsafe and holds(each.band, speed) { covers(found.barred, speed) }
     }
   }
 }
@@ -48,7 +48,7 @@ pub spec fn leaves_no_unsafe_margin_clear(found: Analysis) -> Bool {
 // outward, and its ends are round.
 pub spec fn merges_just_the_bands(found: Analysis) -> Bool {
   train = found.driven.train
-  bands = found.resonances.filter(each => each.bars()).map(each => each.band)
+  bands = found.resonances.near.filter_map(each => each.barred_band())
     + found.stretches.map(each => each.band)
   covers_all(found.barred, bands)
     and if train.step is some(step) {
@@ -68,20 +68,16 @@ pub spec fn bars_only_running_speeds(found: Analysis) -> Bool {
 
 pub proof fn bands_bar_just_the_harmful(
   bands: [SpeedRange],
-  found: [Resonance],
+  found: Tables,
   driven: Driven,
   modes: [Mode],
 ) {
-  require bands == found.filter(each => each.bars()).map(each => each.band)
-  require misses_none(found, driven, modes)
-  require every each in found {
-    is_real(each, driven, modes) and is_judged(each, driven, modes)
-  }
-
+  require bands == found.near.filter_map(each => each.barred_band())
+  require resonance_rules.misses_none(found, driven, modes)
+  require resonance_rules.lists_only_real_ones(found, driven, modes)
   claim every speed: Rpm { covers(bands, speed) == is_harmful(speed, driven, modes) }
 
   prove every speed: Rpm {
-    covers(bands, speed)
-      == any each in found { each.bars() and each.band.low <= speed <= each.band.high }
+    covers(bands, speed) == any each in found.near { holds(each.barred_band(), speed) }
   }
 }

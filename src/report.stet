@@ -3,10 +3,10 @@ import printf
 import unicode
 import ./analysis { Analysis }
 import ./barred
-import ./loads { Verdict }
+import ./loads
 import ./modes { Mode }
 import ./referred { Referred }
-import ./resonance
+import ./resonance { Resonance }
 import ./strain { Strain }
 import ./train { SpeedRange, Train }
 
@@ -24,8 +24,8 @@ pub fn write(found: Analysis, with_shapes: Bool) -> Text {
     }
   }
 
-  if not found.passed.is_empty() { sections.push(passed_list(found)) }
-  if not found.resonances.is_empty() { sections.push(resonance_list(found)) }
+  if not found.resonances.passed.is_empty() { sections.push(passed_list(found)) }
+  if not found.resonances.near.is_empty() { sections.push(near_list(found)) }
   if not found.peaks.is_empty() { sections.push(peak_list(found)) }
   if not found.stretches.is_empty() { sections.push(stretch_list(found)) }
   sections.push(barred_list(found))
@@ -90,65 +90,52 @@ fn mode_twists(found: Analysis, mode_number: Int, mode: Mode) -> Text {
 }
 
 fn passed_list(found: Analysis) -> Text {
-  var rows: List<List<Text>> = [resonance_headings(found.train())]
-  for passed in found.passed {
-    rows.push(
-      resonance_cells(found.train(), passed.speed, passed.mode, passed.source, passed.verdict)
-    )
-  }
-
-  title = "Passed on the way up to {found.train().running.low} rpm, "
-    + "by the speed of {found.train().reference_name()}"
-  section(title, rows, resonance_alignments(found.train()))
+  train = found.train()
+  (rows, alignments) = resonance_table(train, found.resonances.passed)
+  title =
+    "Passed on the way up to {train.running.low} rpm, by the speed of {train.reference_name()}"
+  section(title, rows, alignments)
 }
 
-fn resonance_list(found: Analysis) -> Text {
-  var rows: List<List<Text>> = [resonance_headings(found.train()) + ["bars"]]
-  for resonance in found.resonances {
-    cells = resonance_cells(
-      found.train(),
-      resonance.speed,
-      resonance.mode,
-      resonance.source,
-      resonance.verdict,
-    )
-    rows.push(cells + [if resonance.bars() { span(resonance.band) } else { "nothing" }])
+fn near_list(found: Analysis) -> Text {
+  var (rows, alignments) = resonance_table(found.train(), found.resonances.near)
+  rows[0].push("bars")
+  for index, resonance in found.resonances.near {
+    rows[index + 1].push(resonance.barred_band().map(band => span(band)) else "nothing")
   }
 
   title = "Resonances, by the speed of {found.train().reference_name()}"
-  section(title, rows, resonance_alignments(found.train()) + [:left])
+  section(title, rows, alignments + [:left])
 }
 
-// Both tables of resonances have these columns. Those about loads need a `torque` line.
-fn resonance_headings(train: Train) -> List<Text> {
-  common: List<Text> = ["rpm", "mode", "pulses from", "per turn"]
-  if not train.has_torques() { return common }
-  common + ["shaft", "load (N m)", "own part (N m)", "of limit"]
-}
-
-fn resonance_alignments(train: Train) -> List<unicode.Align> {
-  common: List<unicode.Align> = [:right, :right, :left, :right]
-  if not train.has_torques() { return common }
-  common + [:left, :right, :right, :right]
-}
-
-fn resonance_cells(
+// Returns the columns that both tables of resonances have, under their headings. Those about loads
+// need a `torque` line.
+fn resonance_table(
   train: Train,
-  speed: F64,
-  mode: Size,
-  source: Size,
-  verdict: Verdict?,
-) -> List<Text> {
-  common: List<Text> = [
-    speed.to_fixed(2),
-    "{mode + 1}",
-    train.sources[source].masses.map(mass => train.masses[mass].name).join("+"),
-    "{train.sources[source].per_turn}",
-  ]
-  if not train.has_torques() { return common }
-  known = verdict else return common + ["-", "-", "-", "-"]
-  (shaft, load) = (train.shafts[known.worst], known.loads[known.worst])
-  common + [shaft.name, number(load), number(known.own_part), percent(loads.share(load, shaft))]
+  resonances: [Resonance],
+) -> (List<List<Text>>, List<unicode.Align>) {
+  var rows: List<List<Text>> = [["rpm", "mode", "pulses from", "per turn"]]
+  var alignments: List<unicode.Align> = [:right, :right, :left, :right]
+  for resonance in resonances { rows.push(resonance_cells(train, resonance)) }
+  if train.has_torques() {
+    rows[0].append(["shaft", "load (N m)", "own part (N m)", "of limit"])
+    alignments.append([:left, :right, :right, :right])
+    for index, resonance in resonances { rows[index + 1].append(load_cells(train, resonance)) }
+  }
+
+  (rows, alignments)
+}
+
+fn resonance_cells(train: Train, resonance: Resonance) -> List<Text> {
+  source = train.sources[resonance.source]
+  names = source.masses.map(mass => train.masses[mass].name).join("+")
+  [resonance.speed.to_fixed(2), "{resonance.mode + 1}", names, "{source.per_turn}"]
+}
+
+fn load_cells(train: Train, resonance: Resonance) -> List<Text> {
+  verdict = resonance.verdict else return ["-", "-", "-", "-"]
+  (shaft, load) = (train.shafts[verdict.worst], verdict.loads[verdict.worst])
+  [shaft.name, number(load), number(verdict.own_part), percent(loads.share(load, shaft))]
 }
 
 fn peak_list(found: Analysis) -> Text {
@@ -184,7 +171,7 @@ fn barred_list(found: Analysis) -> Text {
     + "with a margin of {found.train().margin}%"
   if found.barred.is_empty() { return "No barred speeds {scope}.\n" }
   rows = found.barred.map(range => {
-    causes = barred.modes_barring(range, found.resonances)
+    causes = barred.modes_barring(range, found.resonances.near)
     cause = if causes.is_empty() { "overload" } else { mode_numbers(causes) }
     row: List<Text> = ["{range.low}", "to", "{range.high}", cause]
     row

@@ -134,7 +134,7 @@ test "all resonances up to top speed are printed, and just the slow ones as pass
   sample = samples.sample(seed, decades: each(0.0, 1.0, 28.0), gear_loops: each(0, 1))
   printed = print_sample(sample, seed)
   title = "Passed on the way up to {printed.low}.00 rpm, by the speed of m{printed.reference}\n"
-  (passed, barring) = (printed.rows(title), printed.rows("Resonances"))
+  (passed, near) = (printed.rows(title), printed.rows("Resonances"))
   var matched = 0
   for i, frequency in printed.frequencies() {
     for source in printed.sources {
@@ -148,7 +148,7 @@ test "all resonances up to top speed are printed, and just the slow ones as pass
       if printed.low * hertz_per_rpm < least { expect listed.is_empty() }
       if printed.low * hertz_per_rpm > most { expect listed.size == 1 }
       if printed.high * hertz_per_rpm > most {
-        expect listed.size == 1 or barring.any(row => row[1..4] == cause)
+        expect listed.size == 1 or near.any(row => row[1..4] == cause)
       }
 
       for row in listed {

@@ -1,121 +1,90 @@
-// Finds the running speeds at which a machine's pulses meet a mode.
+// Finds where each source's pulses meet each mode, from rest to the top of the running range.
 import ./loads { Driven, Verdict }
 import ./modes { Mode }
 import ./resonance_rules as rules
 import ./train { Margin, Rpm, SpeedRange, Train }
 
-// `speed` is the reference's, in rpm, and `band` is the running speeds that are too near it.
-// `verdict` is none if the strength of the pulses isn't known.
-pub data Resonance { speed: F64, mode: Size, source: Size, band: SpeedRange, verdict: Verdict? }
+// Speeds that are this close for their size tie. Rounding can part two that are really equal, as
+// with gears of 25 and 7 teeth.
+const tie = 1e-12
+
+// `speed` is the reference's, in rpm, and `band` is the running speeds within its margin, if there
+// are any. `verdict` is none if the strength of the source isn't known.
+pub data Resonance { speed: F64, mode: Size, source: Size, band: SpeedRange?, verdict: Verdict? }
 
 // A resonance bars its band unless it's known to be harmless.
-pub fn Resonance.bars(self) -> Bool { @verdict?.is_overload else true }
-
-// A resonance below the running range, which the train goes through on every start and stop.
-pub data Passed { speed: F64, mode: Size, source: Size, verdict: Verdict? }
-
-// Returns the resonances that are near some running speed, harmless or not, slowest first. One
-// that's just outside the running range counts if its margin reaches in.
-pub fn find(driven: Driven, modes: [Mode]) -> List<Resonance> {
-  claim rules.misses_none(result, driven, modes)
-  claim every resonance in result { rules.is_real(resonance, driven, modes) }
-  claim every resonance in result { rules.is_judged(resonance, driven, modes) }
-  claim every resonance in result {
-    driven.train.running.low <= resonance.band.low
-      and resonance.band.high <= driven.train.running.high
-  }
-
-  var found = List<Resonance>()
-  for index, mode in modes {
-    // Each earlier mode has been set against all of the pulses,
-    invariant rules.misses_none(found, driven, modes[..index])
-    invariant every resonance in found { rules.is_judged(resonance, driven, modes) }
-
-    for source, _ in driven.train.sources {
-      invariant rules.misses_none(found, driven, modes[..index])
-      invariant every resonance in found { rules.is_judged(resonance, driven, modes) }
-
-      // and this mode against the earlier ones.
-      invariant every done in 0..source {
-        every speed: Rpm {
-          if rules.is_too_near(speed, mode, done, driven) {
-            any resonance in found {
-              resonance.mode == index
-                and resonance.source == done
-                and resonance.band.low <= speed <= resonance.band.high
-            }
-          }
-        }
-      }
-
-      speed = resonant_speed(mode, source, driven)
-      band = band_around(speed, driven.train.margin, driven.train.running) else continue
-      verdict = verdict_at(speed, source, driven)
-      found.push(Resonance { speed, mode: index, source, band, verdict })
-    }
-  }
-
-  distinct = distinct_speeds(found.map(resonance => resonance.speed))
-  found.sorted_by(resonance => distinct.partition_point(speed => speed <= resonance.speed))
+pub fn Resonance.barred_band(self) -> SpeedRange? {
+  if @verdict is some(verdict) and not verdict.is_overload { none } else { @band }
 }
 
-// Returns the resonances below the running range, slowest first.
-pub fn find_passed(driven: Driven, modes: [Mode]) -> List<Passed> {
-  claim rules.misses_none_passed(result, driven, modes)
-  claim rules.are_really_passed(result, driven, modes)
-  claim rules.has_no_repeats(result)
+// `passed` has the resonances below the running range, which the train goes through on every start
+// and stop. `near` has those with a band, harmless or not. One may be in both.
+pub data Tables { passed: List<Resonance>, near: List<Resonance> }
 
-  var found = List<Passed>()
+// Sets every mode against every source. Each table comes slowest first.
+pub fn find(driven: Driven, modes: [Mode]) -> Tables {
+  claim rules.misses_none(result, driven, modes)
+  claim rules.lists_only_real_ones(result, driven, modes)
+  claim rules.has_no_repeats(result.passed)
+
+  train = driven.train
+  var found = Tables { passed: [], near: [] }
   for index, mode in modes {
-    // Each earlier mode has been set against all of the pulses.
-    invariant rules.misses_none_passed(found, driven, modes[..index])
+    invariant rules.misses_none(found, driven, modes[..index])
+    invariant rules.lists_only_real_ones(found, driven, modes)
 
-    for source, _ in driven.train.sources {
-      invariant rules.are_really_passed(found, driven, modes)
-      invariant rules.has_no_repeats(found)
+    for source, _ in train.sources {
+      invariant rules.misses_none(found, driven, modes[..index])
+      invariant rules.lists_only_real_ones(found, driven, modes)
+      invariant rules.has_no_repeats(found.passed)
+      invariant every done in 0..source { rules.places(found, index, mode, done, driven) }
 
       // All that's listed comes from an earlier pair, so this pair can't be a repeat.
-      invariant every passed in found {
-        passed.mode < index or (passed.mode == index and passed.source < source)
-      }
-
-      invariant every done in 0..source {
-        if rules.meeting_speed(mode, done, driven) is some(met)
-            and rules.is_passed(met, driven.train) {
-          rules.is_listed(found, index, done)
-        }
+      invariant every each in found.passed {
+        each.mode < index or (each.mode == index and each.source < source)
       }
 
       speed = resonant_speed(mode, source, driven)
-      if is_below_range(speed, driven.train) {
-        verdict = verdict_at(speed, source, driven)
-        found.push(Passed { speed, mode: index, source, verdict })
-      }
+      band = band_around(speed, train.margin, train.running)
+      is_passed = is_below_range(speed, train)
+      if band is none and not is_passed { continue }
+
+      verdict = verdict_at(speed, source, driven)
+      met = Resonance { speed, mode: index, source, band, verdict }
+      if is_passed { found.passed.push(met) }
+      if band is not none { found.near.push(met) }
     }
   }
 
-  distinct = distinct_speeds(found.map(passed => passed.speed))
-  found.sorted_by(passed => distinct.partition_point(speed => speed <= passed.speed))
+  sort_slowest_first(edit found.passed)
+  sort_slowest_first(edit found.near)
+  found
 }
 
-// Returns the slowest of each run of speeds that tie, in order. Rounding can part two that are
-// really equal, as with gears of 25 and 7 teeth.
-fn distinct_speeds(speeds: [F64]) -> List<F64> {
-  rounding = 1e-12
-  var distinct = List<F64>()
-  for speed in speeds.sorted() {
-    if distinct.last() is some(last) and speed.is_near(last, rounding * last) { continue }
-    distinct.push(speed)
+// Each run of speeds that tie with its slowest goes by mode, and then by source.
+fn sort_slowest_first(edit resonances: [Resonance]) {
+  claim is_permutation(resonances, old resonances)
+
+  resonances.sort_by(each => each.speed)
+  var start = 0
+  while start < resonances.size {
+    slowest = resonances[start].speed
+    var end = start + 1
+    while end < resonances.size and resonances[end].speed.is_near(slowest, tie * slowest) {
+      end += 1
+    }
+
+    resonances[start..end].sort_by(each => (each.mode, each.source))
+    start = end
   }
-
-  distinct
 }
 
-// Returns the reference's speed, in rpm, at which these pulses have the mode's frequency.
+// Returns the reference's speed, in rpm, at which the source's pulses have the mode's frequency.
 pub fn resonant_speed(mode: Mode, source: Size, driven: Driven) -> F64 {
   60.0 * mode.frequency / driven.per_reference_turn(source)
 }
 
+// Returns none for `pulses`, whose strength isn't known.
 pub fn verdict_at(speed: F64, source: Size, driven: Driven) -> Verdict? {
   if driven.train.sources[source].torque is none { return none }
   driven.judge(speed, source)

@@ -25,7 +25,7 @@ test "a resonance that's slower than 0.01 rpm is barred from a standstill" {
 test "a machine that's geared up meets a mode at a lower speed of the reference" {
   driven =
     driven_train("mass a 1\nmass b 1\nmesh a 60 b 20\npulses a 0.5 2\npulses b 5\nspeed a 0 2000")
-  found = find(driven, [Mode { frequency: 50.0, angles: [], twists: [] }])
+  found = find(driven, [Mode { frequency: 50.0, angles: [], twists: [] }]).near
   expect found.map(resonance => (resonance.speed, resonance.source)) == [(200.0, 2), (1500.0, 1)]
 }
 
@@ -36,7 +36,7 @@ fn modes_at(frequencies: [F64]) -> List<Mode> {
 test "a resonance that's exactly at the low speed isn't passed, whatever the margin" {
   driven = driven_train("mass a 1\npulses a 60\nspeed a 1000.1 2000\nmargin {each(0, 10, 99)}")
   around = modes_at([1000.0999999999999, 1000.1, 1000.1000000000001])
-  expect find_passed(driven, around).map(passed => passed.mode) == [0]
+  expect find(driven, around).passed.map(passed => passed.mode) == [0]
 }
 
 // Above 7e13 rpm, floats are more than 0.01 apart, so rounding can move a margin off its resonance.
@@ -46,17 +46,18 @@ test "a resonance at the low speed is in one of the lists, however fast that is"
 
   // Some of these give just that speed, once they're rounded.
   around = modes_at([F64.from_bits(speed.bits() - 2 + u64(each(0..=4)))])
-  expect find_passed(driven, around).size + find(driven, around).size > 0
+  found = find(driven, around)
+  expect found.passed.size + found.near.size > 0
 }
 
 test "in both lists, ties go by mode and then by the order of the pulses" {
   driven =
     driven_train("mass a 1\nmass b 1\nmesh a 40 b 20\npulses b 2 1\npulses a 2\nspeed a 310 900")
-  octave = modes_at([10.0, 20.0])
-  passed = find_passed(driven, octave).map(row => (row.speed, row.mode, row.source))
-  barring = find(driven, octave).map(row => (row.speed, row.mode, row.source))
+  found = find(driven, modes_at([10.0, 20.0]))
+  passed = found.passed.map(row => (row.speed, row.mode, row.source))
+  near = found.near.map(row => (row.speed, row.mode, row.source))
   expect passed == [(150.0, 0, 0), (300.0, 0, 1), (300.0, 0, 2), (300.0, 1, 0)]
-  expect barring[..3] == passed[1..]
+  expect near[..3] == passed[1..]
 }
 
 // This goes the other way from the program: it picks a running speed, and works out its pulses.
@@ -93,9 +94,9 @@ test "rounding doesn't part a tie between gears" {
   sources = each("torque 7 1 a\ntorque 25 1 c", "pulses a 7\npulses c 25")
   input = "speed a 200 900\nmass a 1\nmass b 1\nmass c 1\nshaft s a b 1e4\nmesh b 7 c 25\n"
     + "{sources}\npulses b 7\ndamping 2 s\nlimit 9 s"
-  found = analysis.analyze(input)
+  found = analysis.analyze(input).resonances
   expect found.passed.map(row => row.source) == [0, 1, 2]
-  expect found.resonances.map(row => row.source) == [0, 1, 2]
+  expect found.near.map(row => row.source) == [0, 1, 2]
 }
 
 test "rounding doesn't part a tie between modes an octave apart" {
@@ -104,14 +105,21 @@ test "rounding doesn't part a tie between modes an octave apart" {
   branches =
     ["b", "c", "d"].map(name => "mass {name} 1\nshaft {name} a {name} {stiffness}\n").join("")
   input = "speed a 0 9000\nmass a 1\n{branches}{sources}\ndamping 2 b c d\nlimit 9 b c d"
-  expect analysis.analyze(input).resonances.map(row => row.mode) == [0, 1, 0, 1, 2, 2]
+  expect analysis.analyze(input).resonances.near.map(row => row.mode) == [0, 1, 0, 1, 2, 2]
 }
 
 test "speeds tie just if they agree to one part in 10^12" {
   (per_turn, order) = each(("1.0000000000009", [0, 1]), ("1.0000000000011", [1, 0]))
   found = analysis.analyze(
     "speed a 1000 1500\nmass a 2\nmass b 2\nshaft s a b 1e4\npulses a 1\npulses b {per_turn}"
-  )
+  ).resonances
   expect found.passed.map(row => Int(row.source)) == order
-  expect found.resonances.map(row => Int(row.source)) == order
+  expect found.near.map(row => Int(row.source)) == order
+}
+
+test "in a run of close speeds, a tie is measured from the slowest" {
+  driven = driven_train("mass a 1\npulses a 60\nspeed a 1001 2000")
+  found = find(driven, modes_at([1000.0000000016, 1000.0000000008, 1000.0]))
+  expect found.passed.map(row => row.mode) == [1, 2, 0]
+  expect found.near.map(row => row.mode) == [1, 2, 0]
 }
