@@ -1,34 +1,52 @@
-// These tests read the printed report back, and compare it with the drawn train itself. They use
-// none of the program's own steps to work out what it should say.
+// These tests read the printed report back, and compare it with the drawn train itself. Apart from
+// `meetings`, they use none of the program's own steps to work out what it should say.
 import math { tau }
 import random
 import ./exact_vibration { Push }
 import ./samples { Sample }
+import ./setup
 
 // Six significant digits are printed, and a check may combine a few such numbers.
 const precision = 2e-5
 
 data Source { mass: Size, per_turn: F64 }
 
+// `input` is the file, and `text` is the report on it. There are only `limits` if the sources are
+// `torque` lines.
 data Printout {
   sample: Sample,
   reference: Size,
   sources: List<Source>,
+  limits: List<F64> = [],
   margin: F64,
   low: F64,
   high: F64,
-  text: Text,
+  input: Text = "",
+  text: Text = "",
 }
 
-// Gives the sample some pulses and a running range, and reports on its lines in a random order.
+// Fills in the file, which has the sample and these lines, and the report. With a `shuffle` seed,
+// the lines come in a random order.
+fn Printout.print(take self, extra: [Text], shuffle: Int? = none) -> Printout {
+  var lines = @sample.text.lines().map(line => Text(line))
+  lines.append(["margin {@margin}", "speed m{@reference} {@low} {@high}"])
+  lines.extend(extra)
+  if shuffle is some(seed) {
+    var rng = random.stream(seed, 2)
+    rng.shuffle(edit lines)
+  }
+
+  input = lines.join("\n")
+  Printout { ..self, text: write(analysis.analyze(input), with_shapes: true), input }
+}
+
+// Gives the sample some pulses and a running range, and reports on it.
 fn print_sample(sample: Sample, seed: Int) -> Printout {
-  var rng = random.stream(seed, 1), sources = List<Source>()
+  var rng = random.stream(seed, 1), sources = List<Source>(), lines = List<Text>()
   reference = rng.below(sample.masses.size)
   margin = F64(rng.between(0, 30))
   low = F64(rng.below(2) * rng.below(600))
   high = low + F64(rng.below(2000))
-  var lines = sample.text.lines().map(line => Text(line))
-  lines.append(["margin {margin}", "speed m{reference} {low} {high}"])
   for _ in 0..rng.between(1, 4) {
     mass = rng.below(sample.masses.size)
     rates = List.filled_by(rng.between(1, 3), _ => F64(rng.between(1, 12)) / 128.0)
@@ -36,9 +54,25 @@ fn print_sample(sample: Sample, seed: Int) -> Printout {
     for per_turn in rates { _ = sources.push_unique(Source { mass, per_turn }) }
   }
 
-  rng.shuffle(edit lines)
-  text = write(analysis.analyze(lines.join("\n")), with_shapes: true)
-  Printout { sample, reference, sources, margin, low, high, text }
+  Printout { sample, reference, sources, margin, low, high }.print(lines, shuffle: seed)
+}
+
+// Gives a sample two `torque` lines of 1 N m, 2% damping and some limits, and reports on it.
+fn print_loaded_sample(seed: Int) -> Printout {
+  sample = samples.sample(seed, decades: each(0.0, 1.0), gear_loops: 0)
+  var rng = random.stream(seed, 1)
+  reference = rng.below(sample.masses.size)
+  sources = List.filled_by(2, i => Source {
+    mass: rng.below(sample.masses.size),
+    per_turn: F64(i + 1) / 64.0,
+  })
+
+  limits = sample.shafts.map(_ => 1.0 + 20.0 * rng.float())
+  var lines = sources.map(source => "torque {source.per_turn} 1 m{source.mass}")
+  for i, limit in limits { lines.append(["damping 2 s{i}", "limit {limit} s{i}"]) }
+  Printout { sample, reference, sources, limits, margin: 10.0, low: 300.0, high: 1200.0 }.print(
+    lines
+  )
 }
 
 // Returns the words of each line below this title, or no lines if there's no such section.
@@ -269,94 +303,100 @@ test "the printed twists, torques and shares are those of the real shafts" (seed
   }
 }
 
-// Returns each source's part of each shaft's load at this speed, for 1 N m and 2% damping.
-fn Printout.exact_parts(self, rpm: F64) -> List<List<F64>> {
-  @sources.map(source => {
+// `parts` has each source's part of each shaft's load, and `share` is the highest share of its
+// limit that any shaft has.
+data ExactLoads { parts: List<List<F64>>, carried: List<F64>, share: F64 }
+
+fn Printout.exact_loads(self, rpm: F64) -> ExactLoads {
+  parts = @sources.map(source => {
     omega = rpm * @speed(source.mass).abs() * source.per_turn * tau / 60.0
     push = Push { mass: source.mass, re: 1.0, im: 0.0 }
     exact_vibration.shaft_torques(@sample, @sample.shafts.map(_ => 20), [push], omega)
   })
+
+  carried = List.filled_by(@limits.size, shaft => math.sum_of(parts, part => part[shaft]))
+  share = List.filled_by(@limits.size, shaft => carried[shaft] / @limits[shaft]).max() else 0.0
+  ExactLoads { parts, carried, share }
 }
 
-// Returns the highest share of its limit that any shaft has at this speed.
-fn Printout.exact_share(self, rpm: F64, limits: [F64]) -> F64 {
-  parts = @exact_parts(rpm)
-  List.filled_by(limits.size, i => math.sum_of(parts, part => part[i]) / limits[i]).max() else 0.0
-}
+// Where a source meets a mode, and the rows that name those two in each table of resonances.
+data Meeting { rpm: F64, source: Size, passed: List<List<Text>>, near: List<List<Text>> }
 
-// Only the frequencies are the program's own, since the printed ones are too rough at a resonance.
-test "the printed loads are the train's own, and just the overloads bar" (seed: Int) {
-  sample = samples.sample(seed, decades: each(0.0, 1.0), gear_loops: 0)
-  var rng = random.stream(seed, 1)
-  reference = rng.below(sample.masses.size)
-  sources = List.filled_by(2, i => Source {
-    mass: rng.below(sample.masses.size),
-    per_turn: F64(i + 1) / 64.0,
-  })
-
-  limits = sample.shafts.map(_ => 1.0 + 20.0 * rng.float())
-  var input = "{sample.text}speed m{reference} 300 1200\n"
-  for source in sources { input.add("torque {source.per_turn} 1 m{source.mass}\n") }
-  for i, limit in limits { input.add("damping 2 s{i}\nlimit {limit} s{i}\n") }
-  found = analysis.analyze(input)
-  text = write(found, with_shapes: false)
-  printed = Printout { sample, reference, sources, margin: 10.0, low: 300.0, high: 1200.0, text }
-
-  // These are the speed and the loads of each row of the Resonances table.
-  var listed = List<(F64, List<F64>)>()
-  for i, mode in found.modes {
-    for own, source in sources {
-      rpm = 60.0 * mode.frequency / (source.per_turn * printed.speed(source.mass).abs())
+// The frequencies are the program's own, since the printed ones are too rough at a resonance.
+fn Printout.meetings(self) -> List<Meeting> {
+  var meetings = List<Meeting>()
+  for i, frequency in setup.frequencies_of(@input) {
+    for index, source in @sources {
       cause: List<Text> = ["{i + 1}", "m{source.mass}", "{source.per_turn}"]
-      passed = printed.rows("Passed").filter(row => row[1..4] == cause)
-      near = printed.rows("Resonances").filter(row => row[1..4] == cause)
-      expect passed.size == if rpm < 300.0 { 1 } else { 0 }
-      expect near.size == if 1.1 * rpm > 299.99 and 0.9 * rpm < 1200.01 { 1 } else { 0 }
-      if passed.is_empty() and near.is_empty() { continue }
-
-      parts = printed.exact_parts(rpm)
-      carried = List.filled_by(limits.size, shaft => math.sum_of(parts, part => part[shaft]))
-      highest = List.filled_by(limits.size, shaft => carried[shaft] / limits[shaft]).max() else 0.0
-      for row in passed + near {
-        shaft = row[4][1..].to_int() else panic("it names a shaft")
-        expect is_close(value(row[5]), highest * limits[shaft], slack: 1e-7)
-        expect is_close(value(row[5]), carried[shaft], slack: 1e-7)
-        expect is_close(value(row[6]), parts[own][shaft], slack: 1e-7)
-        expect is_close(value(row[7]), 100.0 * highest, slack: 0.05)
-      }
-
-      for row in near {
-        expect (row[8] != "nothing") == (highest >= 0.999999)
-        listed.push((rpm, carried))
-      }
+      meetings.push(Meeting {
+        rpm: 60.0 * frequency / (source.per_turn * @speed(source.mass).abs()),
+        source: index,
+        passed: @rows("Passed").filter(row => row[1..4] == cause),
+        near: @rows("Resonances").filter(row => row[1..4] == cause),
+      })
     }
   }
 
+  meetings
+}
+
+fn Printout.stretches(self) -> List<List<Text>> {
+  @rows("Overloads that bar further speeds of m{@reference}\n")
+}
+
+test "each resonance's printed loads are the train's own, and just the overloads bar" (seed: Int) {
+  printed = print_loaded_sample(seed)
+  for met in printed.meetings() {
+    expect met.passed.size == if met.rpm < 300.0 { 1 } else { 0 }
+    expect met.near.size == if 1.1 * met.rpm > 299.99 and 0.9 * met.rpm < 1200.01 { 1 } else { 0 }
+    if met.passed.is_empty() and met.near.is_empty() { continue }
+
+    exact = printed.exact_loads(met.rpm)
+    for row in met.passed + met.near {
+      shaft = row[4][1..].to_int() else panic("it names a shaft")
+      expect is_close(value(row[5]), exact.share * printed.limits[shaft], slack: 1e-7)
+      expect is_close(value(row[5]), exact.carried[shaft], slack: 1e-7)
+      expect is_close(value(row[6]), exact.parts[met.source][shaft], slack: 1e-7)
+      expect is_close(value(row[7]), 100.0 * exact.share, slack: 0.05)
+    }
+
+    for row in met.near { expect (row[8] != "nothing") == (exact.share >= 0.999999) }
+  }
+}
+
+test "each shaft's printed highest load is its highest at the listed resonances" (seed: Int) {
+  printed = print_loaded_sample(seed)
+  listed = printed.meetings()
+    .filter(met => not met.near.is_empty())
+    .map(met => (met.rpm, printed.exact_loads(met.rpm).carried))
   peaks = printed.rows("Highest loads")
-  expect peaks.size == if listed.is_empty() { 0 } else { limits.size }
+  expect peaks.size == if listed.is_empty() { 0 } else { printed.limits.size }
   for shaft, row in peaks {
     highest = listed.map(((_, carried)) => carried[shaft]).max() else 0.0
     expect row[0] == "s{shaft}" and is_close(value(row[1]), highest, slack: 1e-7)
-    expect is_close(value(row[2]), 100.0 * highest / limits[shaft], slack: 0.05)
+    expect is_close(value(row[2]), 100.0 * highest / printed.limits[shaft], slack: 0.05)
     expect listed.any(((rpm, carried)) => {
       is_close(value(row[3]), rpm, slack: 0.005) and is_close(carried[shaft], highest, slack: 1e-7)
     })
   }
+}
 
-  // One hundredth inside an end that isn't cut off, a shaft is at its limit, and at that end none
-  // is.
-  stretches = printed.rows("Overloads that bar further speeds of m{reference}\n")
-  for row in stretches {
+test "a printed stretch ends just beyond its overloads, unless it's cut off" (seed: Int) {
+  printed = print_loaded_sample(seed)
+  for row in printed.stretches() {
     for (end, inward) in [(value(row[2]), 0.01), (value(row[4]), -0.01)] {
       if end == printed.low or end == printed.high { continue }
-      expect printed.exact_share(end, limits) < 0.999999
-      expect 0.999999 <= printed.exact_share(end + inward, limits) <= (value(row[1]) + 0.05) / 100.0
+      expect printed.exact_loads(end).share < 0.999999
+      expect 0.999999 <= printed.exact_loads(end + inward).share <= (value(row[1]) + 0.05) / 100.0
     }
   }
+}
 
+test "with torques, the barred ranges span just the overloads and the stretches" (seed: Int) {
+  printed = print_loaded_sample(seed)
   printed.expect_ranges_to_span(
     printed.rows("Resonances").filter(row => row[8] != "nothing").map(row => row[..4] + row[8..]),
-    stretches.map(row => (value(row[2]), value(row[4]))),
+    printed.stretches().map(row => (value(row[2]), value(row[4]))),
   )
 }
 
