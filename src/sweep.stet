@@ -34,8 +34,9 @@ pub data Trial { speed: Rpm, shares: List<F64>, is_overload: Bool, paces: List<P
 
 // Says that the train can run at this speed, and that some shaft's load reaches its limit there.
 pub spec fn is_overloaded(speed: Rpm, driven: Driven) -> Bool {
+  twists = driven.twists_at(F64(speed))
   max(driven.train.running.low, hundredth) <= speed <= driven.train.running.high
-    and loads.overloads(driven.loading_at(F64(speed)).loads, driven.train.shafts)
+    and loads.overloads(driven.loading_from(twists).loads, driven.train.shafts)
 }
 
 // It's at a running speed, and says rightly whether that's overloaded.
