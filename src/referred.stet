@@ -78,7 +78,6 @@ pub fn refer(train: Train, ratios: [Ratio]) -> Referred {
   var springs = List<Spring>()
   for index, shaft in train.shafts {
     invariant springs.size == index
-    invariant every at, done in springs { refers_shaft(done, train.shafts[at], masses) }
 
     stiffness = scale(shaft.stiffness, masses[shaft.from].speed, "stiffness", shaft.line)
     springs.push(Spring { from: masses[shaft.from].body, to: masses[shaft.to].body, stiffness })

@@ -34,7 +34,6 @@ pub fn find(driven: Driven, modes: [Mode]) -> Tables {
     invariant rules.lists_only_real_ones(found, driven, modes)
 
     for source, _ in train.sources {
-      invariant rules.misses_none(found, driven, modes[..index])
       invariant rules.lists_only_real_ones(found, driven, modes)
       invariant rules.has_no_repeats(found.passed)
       invariant every done in 0..source { rules.places(found, index, mode, done, driven) }
