@@ -2,6 +2,7 @@ import ./every_speed { Tried }
 import ./parse
 import ./setup
 import ./train { Rpm }
+import ./trains { sharply_tuned, weak_coupling }
 
 fn stretches_of(input: Str, resonant: [SpeedRange] = []) -> List<Stretch> {
   (driven, found) = setup.solved(input)
@@ -67,25 +68,22 @@ test "shafts tie even if they peak at different speeds of a stretch" {
   expect stretch.share.is_near(1250.0 / if shaft == 0 { 1000.0 } else { limit }, 1e-8)
 }
 
-// With a limit of 150, the speeds from 781.11 to 1101.66 rpm are overloaded.
-fn discs(speeds: Str, limit: F64 = 150.0) -> Text {
-  "speed a {speeds}\nmass a 2\nmass b 2\nshaft s a b 1e4\n"
-    + "torque 1 100 a\ndamping 2 s\nlimit {limit} s"
-}
+expect bands_of(weak_coupling("0 92233720368547758.07")) == [(781.10, 1101.67)]
 
-expect bands_of(discs("0 92233720368547758.07")) == [(781.10, 1101.67)]
-expect bands_of(discs("0 92233720368547758.07", limit: 1e-30)) == [(0, 92233720368547758.07)]
-expect bands_of(discs("900 900")) == [(900, 900)]
-expect bands_of(discs("0 781.11")) == [(781.10, 781.11)]
-expect bands_of(discs("1101.66 2000")) == [(1101.66, 1101.67)]
+expect bands_of(weak_coupling("0 92233720368547758.07", limit: 1e-30))
+  == [(0, 92233720368547758.07)]
+
+expect bands_of(weak_coupling("900 900")) == [(900, 900)]
+expect bands_of(weak_coupling("0 781.11")) == [(781.10, 781.11)]
+expect bands_of(weak_coupling("1101.66 2000")) == [(1101.66, 1101.67)]
 
 // A stretch outside the running range bars nothing, even if it comes right up to it.
-expect bands_of(discs("0 781.10")).is_empty()
-expect bands_of(discs("1101.67 2000")).is_empty()
+expect bands_of(weak_coupling("0 781.10")).is_empty()
+expect bands_of(weak_coupling("1101.67 2000")).is_empty()
 
 // Rest isn't judged.
-expect bands_of(discs("0 0", limit: 40.0)).is_empty()
-expect bands_of(discs("0 0.01", limit: 40.0)) == [(0, 0.01)]
+expect bands_of(weak_coupling("0 0", limit: 40.0)).is_empty()
+expect bands_of(weak_coupling("0 0.01", limit: 40.0)) == [(0, 0.01)]
 
 test "a stretch is left out just if resonances bar all that it does, with no gap" {
   (ranges, is_listed): (List<(Rpm, Rpm)>, Bool) = each(
@@ -95,7 +93,7 @@ test "a stretch is left out just if resonances bar all that it does, with no gap
     ([(700, 1101.66)], true),
     ([(700, 900), (900.01, 1200)], true),
   )
-  found = bands_of(discs("0 2000"), ranges.map(((low, high)) => SpeedRange { low, high }))
+  found = bands_of(weak_coupling("0 2000"), ranges.map(((low, high)) => SpeedRange { low, high }))
   expect found.size == if is_listed { 1 } else { 0 }
   expect found.all(band => band == (781.10, 1101.67))
 }
@@ -109,19 +107,15 @@ test "a train with no modes can be overloaded at every speed, unless it has no s
 test "a load that's level over many powers of ten is judged to one part in a million" {
   (share, is_overload) = each((0.9999991, true), (0.9999989, false))
   at_rest = 50.0 / F64(1).hypot(0.04)
-  level = discs("0 1000000000", limit: at_rest / share).replace("torque 1 ", "torque 1e-20 ")
+  level =
+    weak_coupling("0 1000000000", limit: at_rest / share).replace("torque 1 ", "torque 1e-20 ")
   expect bands_of(level).map(band => band.1) == if is_overload { [1000000000] } else { [] }
 }
 
-// The ring all but cancels the coupling's load at 905.94 rpm. A limit of 5 leaves 905.88 to 906.00
-// below it, and one of 6 leaves 905.34 to 906.55.
 test "a clear gap is barred just if it's narrower than 0.1% of its speed" {
   (limit, expected): (Int, List<(Rpm, Rpm)>) =
     each((5, [(890, 920)]), (6, [(890, 905.34), (906.55, 920)]))
-  input = "speed a 890 920\nmass a 2\nmass b 2\nmass ring 0.1\ntorque 1 100 a\n"
-    + "shaft s a b 1e4\nshaft t a ring 900\ndamping 1 s\ndamping 0.1 t\n"
-    + "limit {limit} s\nlimit 1e9 t"
-  expect bands_of(input) == expected
+  expect bands_of(sharply_tuned(limit)) == expected
 }
 
 // By symmetry s2 carries nothing, but its limit is far below what rounding leaves.

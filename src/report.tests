@@ -70,9 +70,8 @@ fn print_loaded_sample(seed: Int) -> Printout {
   limits = sample.shafts.map(_ => 1.0 + 20.0 * rng.float())
   var lines = sources.map(source => "torque {source.per_turn} 1 m{source.mass}")
   for i, limit in limits { lines.append(["damping 2 s{i}", "limit {limit} s{i}"]) }
-  Printout { sample, reference, sources, limits, margin: 10.0, low: 300.0, high: 1200.0 }.print(
-    lines
-  )
+  blank = Printout { sample, reference, sources, limits, margin: 10.0, low: 300.0, high: 1200.0 }
+  blank.print(lines)
 }
 
 // Returns the words of each line below this title, or no lines if there's no such section.

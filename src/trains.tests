@@ -47,3 +47,28 @@ pub const turbine = """
   pulses turbine 1
   pulses ring 7
   """
+
+// The coupling carries 50 N m near rest, and 1250 at its resonance. With a limit of 150, the speeds
+// from 781.11 to 1101.66 rpm are overloaded.
+pub fn weak_coupling(speeds: Str, limit: F64 = 150.0) -> Text {
+  damped_motor_and_pump(speeds, "torque 1 100 motor\n", limit)
+}
+
+// The ring all but cancels the coupling's load at 905.94 rpm. A limit of 5 leaves 905.88 to 906.00
+// below it, and one of 6 leaves 905.34 to 906.55.
+pub fn sharply_tuned(limit: Int) -> Text {
+  """
+    speed engine 890 920
+    margin 0
+    mass engine 2
+    mass pump 2
+    mass ring 0.1
+    shaft coupling engine pump 10000
+    shaft spring engine ring 900
+    torque 1 100 engine
+    damping 1 coupling
+    damping 0.1 spring
+    limit {limit} coupling
+    limit 1e9 spring
+    """
+}

@@ -1,12 +1,7 @@
 // The overloads that the command finds away from a resonance.
 import server/scenarios
 import ../main { expect_report_ending }
-import ../trains { damped_motor_and_pump, loaded_pumpset, tuned_damper }
-
-// The coupling carries 50 N m near rest, and 1250 at its resonance.
-fn weak_coupling(speeds: Str, limit: F64 = 150.0) -> Text {
-  damped_motor_and_pump(speeds, "torque 1 100 motor\n", limit)
-}
+import ../trains { loaded_pumpset, sharply_tuned, tuned_damper, weak_coupling }
 
 test "an overload between two harmless resonances is barred" with scenarios {
   expected = """
@@ -151,24 +146,6 @@ test "a stretch is listed if just its extra 0.01 rpm is outside a margin" with s
       781.10  to  1128.75  mode 1
     """
   expect_report_ending(input, expected)
-}
-
-// The ring all but cancels the coupling's load at 905.94 rpm.
-fn sharply_tuned(limit: Int) -> Text {
-  """
-    speed engine 890 920
-    margin 0
-    mass engine 2
-    mass pump 2
-    mass ring 0.1
-    shaft coupling engine pump 10000
-    shaft spring engine ring 900
-    torque 1 100 engine
-    damping 1 coupling
-    damping 0.1 spring
-    limit {limit} coupling
-    limit 1e9 spring
-    """
 }
 
 test "a clear gap parts two stretches" with scenarios {
