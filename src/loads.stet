@@ -1,4 +1,4 @@
-// Works out the vibratory torque in each real shaft at a running speed, from the `torque` lines.
+// Works out the vibratory torque in each real shaft at any speed, from the `torque` lines.
 import big { Integer }
 import math { tau }
 import ./complex { Complex }

@@ -16,8 +16,8 @@ const finest_parts = 100_000
 // A stretch's highest share is found to within this part of it, which is far closer than a tie.
 const peak_precision = 1e-9
 
-// An unbroken run of overloaded speeds. `band` is the speeds that it bars, and `shaft` is the one
-// that reaches the highest `share` of its limit in it.
+// A run of overloaded speeds, which may span clear gaps that are too narrow to keep. `band` is the
+// speeds that it bars, and `shaft` is the one that reaches the highest `share` of its limit in it.
 pub data Stretch { band: SpeedRange, shaft: Size, share: F64 }
 
 // It bars only running speeds, and at one of them a shaft really is overloaded.
@@ -29,7 +29,8 @@ pub spec fn is_real(stretch: Stretch, driven: Driven) -> Bool {
     }
 }
 
-// Returns the stretches that bar some speed which the `resonant` bands don't, slowest first.
+// Returns the stretches, slowest first. One is left out if the `resonant` bands cover all of its
+// own band in one unbroken range.
 pub fn find(driven: Driven, modes: [Mode], resonant: [SpeedRange]) -> List<Stretch> {
   claim every stretch in result { is_real(stretch, driven) }
   claim if not driven.train.has_torques() { result.is_empty() }

@@ -87,8 +87,7 @@ spec fn lists(rows: [Resonance], mode: Int, source: Size) -> Bool {
   any each in rows { each.mode == mode and each.source == source }
 }
 
-// The resonance of this mode, which is at `index`, and this source is in each table that it belongs
-// in.
+// Each table lists this mode and source if they belong in it. `index` is the mode's position.
 pub spec fn places(found: Tables, index: Int, mode: Mode, source: Size, driven: Driven) -> Bool {
   is_below = meeting_speed(mode, source, driven) is some(speed) and is_passed(speed, driven.train)
   (if is_below { lists(found.passed, index, source) }) and every speed: Rpm {
